@@ -1,0 +1,33 @@
+// What a table of first-match rules means. Here a field is known by its position in the input.
+
+pub type Value = number(Int) | category(Text)
+
+// Each test has at most one threshold, so a range with two ends is two conditions.
+pub type Test = at_least(Int) | at_most(Int) | one_of(Set<Text>)
+
+pub data Condition { field: Size, test: Test }
+
+pub data Rule { conditions: List<Condition>, outcome: Text }
+
+pub fn Test.passes(self, value: Value) -> Bool {
+  match self {
+    :at_least(limit) => value is :number(n) and n >= limit
+    :at_most(limit) => value is :number(n) and n <= limit
+    :one_of(names) => value is :category(name) and names.has(name)
+  }
+}
+
+pub fn Condition.holds(self, input: [Value]) -> Bool {
+  @field < input.size and @test.passes(input[@field])
+}
+
+pub fn Rule.matches(self, input: [Value]) -> Bool {
+  @conditions.all(condition => condition.holds(input))
+}
+
+// Returns the outcome of the first rule that matches, or none if no rule does. The rules are Frozen
+// so that the table for each slip can share those that it leaves alone.
+pub fn outcome_of(rules: [Frozen<Rule>], input: [Value]) -> Text? {
+  at = try rules.find_where(rule => rule.matches(input))
+  rules[at].outcome
+}

@@ -1,0 +1,108 @@
+// A table as its user writes it, with fields known by name, and how that's checked.
+
+import ./domains { Choice, Domain, Range }
+import ./rules { Condition, Rule, Test }
+
+// One of a table's inputs, and the values that it can take.
+pub type Field { pub readonly name: Text, values: Values }
+
+type Values = numbers(Int, Int) | categories(List<Text>)
+
+// A field that holds an integer from low to high, inclusive.
+pub fn Field.numbers(name: Str, low: Int, high: Int) -> Field {
+  Field { name, values: :numbers(low, high) }
+}
+
+// A field that holds one of the given names.
+pub fn Field.categories(name: Str, names: [Text]) -> Field {
+  Field { name, values: :categories(names) }
+}
+
+// A row gives its outcome if all of its conditions hold, and no earlier row's do.
+pub type Row { outcome: Text, conditions: List<NamedCondition> }
+
+type NamedCondition { field: Text, test: Test }
+
+// A row with no conditions yet, which matches every input.
+pub fn Row.new(outcome: Str) -> Row { Row { outcome, conditions: [] } }
+
+pub fn Row.at_least(take self, field: Str, low: Int) -> Row { @plus(field, :at_least(low)) }
+
+pub fn Row.at_most(take self, field: Str, high: Int) -> Row { @plus(field, :at_most(high)) }
+
+// Adds two conditions, since each end can slip by itself. Both ends are inclusive.
+pub fn Row.between(take self, field: Str, low: Int, high: Int) -> Row {
+  @at_least(field, low).at_most(field, high)
+}
+
+pub fn Row.one_of(take self, field: Str, names: [Text]) -> Row {
+  @plus(field, :one_of(Set.of(names)))
+}
+
+fn Row.plus(take self, field: Str, take test: Test) -> Row {
+  @conditions.push(NamedCondition { field, test })
+  self
+}
+
+// Why a table was refused. A row is given by its position, from 0.
+pub type TableProblem =
+  | repeated_field(Text)
+  | empty_domain(Text)
+  | unknown_field(Size, Text)
+  | wrong_kind(Size, Text)
+  | unknown_category(Size, Text)
+
+TableProblem is Shown {
+  fn text(self) -> Text {
+    match self {
+      :repeated_field(field) => "the field {field} is declared twice"
+      :empty_domain(field) => "the field {field} has no values"
+      :unknown_field(row, field) => "row {row + 1} tests {field}, which isn't a field"
+      :wrong_kind(row, field) => "row {row + 1} has the wrong kind of test for {field}"
+      :unknown_category(row, name) => "row {row + 1} lists {name}, which its field doesn't have"
+    }
+  }
+}
+
+pub fn domains_of(fields: [Field]) -> List<Domain> {
+  var names = Set<Text>()
+  for field in fields {
+    if not names.add(field.name) { fail TableProblem.repeated_field(field.name) }
+  }
+
+  fields.map(field => field.domain() else fail TableProblem.empty_domain(field.name))
+}
+
+fn Field.domain(self) -> Domain? {
+  match @values {
+    :numbers(low, high) => if low <= high { :numbers(Range { low, high }) } else { none }
+    :categories([]) => none
+    :categories(names) => :categories(Choice { names: Set.of(names) })
+  }
+}
+
+pub fn rules_of(rows: [Row], fields: [Field]) -> List<Frozen<Rule>> {
+  var rules = List<Frozen<Rule>>()
+  for at, row in rows {
+    conditions = row.conditions.map(condition => resolve(condition, fields, at))
+    rules.push(Frozen.of(Rule { conditions, outcome: row.outcome }))
+  }
+
+  rules
+}
+
+// A test that doesn't suit its field is refused, since it's a typo that would never hold.
+fn resolve(condition: NamedCondition, fields: [Field], row: Size) -> Condition {
+  field = fields.find_where(each => each.name == condition.field)
+    else fail TableProblem.unknown_field(row, condition.field)
+
+  match (fields[field].values, condition.test) {
+    (:numbers(_, _), :at_least(_) | :at_most(_)) => {}
+    (:categories(known), :one_of(names)) => for name in names {
+      if not known.has(name) { fail TableProblem.unknown_category(row, name) }
+    }
+    else => fail TableProblem.wrong_kind(row, condition.field)
+  }
+
+  Condition { field, test: condition.test }
+}
