@@ -4,21 +4,28 @@ pub module
 
 import ./src/regions { Region }
 import ./src/rules { Rule, outcome_of }
+import ./src/slips { likely_slips, slipped }
 import ./src/written
 
 pub type Field = written.Field
 pub type Row = written.Row
 pub type TableProblem = written.TableProblem
+pub type Slip = slips.Slip
+pub type Place = slips.Place
 
 // An input is a list with a Value for each field, in the order that the fields were declared.
 pub type Value = rules.Value
 
 // Rows that have been checked against their fields.
-pub type Table { fields: List<Field>, inputs: Region, rules: List<Frozen<Rule>> }
+pub type Table { field_names: List<Text>, inputs: Region, rules: List<Frozen<Rule>> }
 
 pub fn Table.new(fields: [Field], rows: [Row]) -> Table fails TableProblem {
   inputs = Region { domains: written.domains_of(fields) }
-  Table { fields, inputs, rules: written.rules_of(rows, fields) }
+  Table {
+    field_names: fields.map(field => field.name),
+    inputs,
+    rules: written.rules_of(rows, fields),
+  }
 }
 
 // Whether an input has a value for each field, and each is within its field's domain.
@@ -30,3 +37,14 @@ pub fn Table.outcome(self, input: [Value]) -> Text? {
 
   outcome_of(@rules, input)
 }
+
+// Returns every slip that's tried on this table.
+pub fn Table.slips(self) -> List<Slip> { likely_slips(@rules) }
+
+// Returns the table as it would be with one of its own slips made.
+pub fn Table.with_slip(self, slip: Slip) -> Table {
+  Table { field_names: @field_names, inputs: @inputs, rules: slipped(@rules, slip) }
+}
+
+// Puts one of this table's slips into words, as in "row 2: age >= 16 shifted to 17".
+pub fn Table.describe(self, slip: Slip) -> Text { slips.describe(slip, @rules, @field_names) }

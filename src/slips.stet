@@ -1,0 +1,123 @@
+// The small mistakes that someone might make in a table, and the table that each one leaves.
+
+import ./rules { Rule, Test }
+
+// Rows and conditions are given by their positions, from 0.
+pub data Place { row: Size, condition: Size }
+
+pub type Slip =
+  | shifted_threshold(Place, Int)  // The Int is the new threshold.
+  | dropped_condition(Place)
+  | dropped_category(Place, Text)
+  | dropped_row(Size)
+  | swapped_rows(Size, Size)  // The earlier row comes first.
+
+// Lists the slips that only a few inputs can catch first, since the cases that are built for those
+// often catch the rest.
+pub fn likely_slips(rules: [Frozen<Rule>]) -> List<Slip> {
+  places = places_in(rules)
+  var slips = List<Slip>()
+  for place in places { slips.append(near_misses(place, test_at(rules, place))) }
+  for place in places { slips.push(:dropped_condition(place)) }
+  for row in 0..rules.size { slips.push(:dropped_row(row)) }
+  for later in 0..rules.size {
+    for earlier in 0..later { slips.push(:swapped_rows(earlier, later)) }
+  }
+
+  slips
+}
+
+fn places_in(rules: [Frozen<Rule>]) -> List<Place> {
+  var places = List<Place>()
+  for row, rule in rules {
+    for condition in 0..rule.conditions.size { places.push(Place { row, condition }) }
+  }
+
+  places
+}
+
+fn test_at(rules: [Frozen<Rule>], place: Place) -> read Test {
+  rules[place.row].conditions[place.condition].test
+}
+
+// Returns the slips that change what one test says about just one value.
+fn near_misses(place: Place, test: Test) -> List<Slip> {
+  var slips = List<Slip>()
+  match test {
+    // A shift past the end of Int would either change nothing or be the same as dropping the row.
+    :at_least(limit) | :at_most(limit) => {
+      if limit > Int.min_value() { slips.push(:shifted_threshold(place, limit - 1)) }
+      if limit < Int.max_value() { slips.push(:shifted_threshold(place, limit + 1)) }
+    }
+
+    // Dropping a list's only category would be the same as dropping the row.
+    :one_of(names) => if names.size > 1 {
+      for name in names { slips.push(:dropped_category(place, name)) }
+    }
+  }
+
+  slips
+}
+
+// Returns the rules as they would be with the slip made.
+pub fn slipped(rules: [Frozen<Rule>], slip: Slip) -> List<Frozen<Rule>> {
+  var changed = copy rules
+  match slip {
+    :shifted_threshold(place, to) => {
+      changed[place.row] = with_test(rules, place, shifted(test_at(rules, place), to))
+    }
+    :dropped_category(place, name) => {
+      changed[place.row] = with_test(rules, place, without(test_at(rules, place), name))
+    }
+    :dropped_condition(place) => {
+      var rule = rules[place.row].value
+      _ = rule.conditions.remove(place.condition)
+      changed[place.row] = Frozen.of(rule)
+    }
+    :dropped_row(row) => _ = changed.remove(row)
+    :swapped_rows(earlier, later) => changed.swap(earlier, later)
+  }
+
+  changed
+}
+
+fn with_test(rules: [Frozen<Rule>], place: Place, take test: Test) -> Frozen<Rule> {
+  var rule = rules[place.row].value
+  rule.conditions[place.condition].test = test
+  Frozen.of(rule)
+}
+
+fn shifted(test: Test, to: Int) -> Test {
+  match test {
+    :at_least(_) => :at_least(to)
+    :at_most(_) => :at_most(to)
+    :one_of(_) => panic("a list of categories has no threshold to shift")
+  }
+}
+
+fn without(test: Test, name: Str) -> Test {
+  :one_of(names) = test else panic("a threshold has no category to drop")
+  :one_of(names.filter(each => each != name))
+}
+
+// Says what a slip is in a few words. Rows are counted from 1, as people count them.
+pub fn describe(slip: Slip, rules: [Frozen<Rule>], field_names: [Text]) -> Text {
+  match slip {
+    :shifted_threshold(place, to) => "{quote(place, rules, field_names)} shifted to {to}"
+    :dropped_condition(place) => "{quote(place, rules, field_names)} dropped"
+    :dropped_category(place, name) => "{quote(place, rules, field_names)} without {name}"
+    :dropped_row(row) => "row {row + 1} dropped"
+    :swapped_rows(earlier, later) => "rows {earlier + 1} and {later + 1} swapped"
+  }
+}
+
+fn quote(place: Place, rules: [Frozen<Rule>], field_names: [Text]) -> Text {
+  condition = rules[place.row].conditions[place.condition]
+  test = match condition.test {
+    :at_least(limit) => ">= {limit}"
+    :at_most(limit) => "<= {limit}"
+    :one_of(names) => "in [{names.keys().join(", ")}]"
+  }
+
+  "row {place.row + 1}: {field_names[condition.field]} {test}"
+}
