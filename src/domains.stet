@@ -1,6 +1,6 @@
-// The values that one field can take.
+// The values that one field can take, and how a test divides them.
 
-import ./rules { Value }
+import ./rules { Test, Value }
 
 pub data Range { low: Int, high: Int } where low <= high
 pub data Choice { names: Set<Text> } where names.size > 0
@@ -13,4 +13,57 @@ pub fn Domain.has(self, value: Value) -> Bool {
     :numbers(range) => value is :number(n) and range.low <= n <= range.high
     :categories(choice) => value is :category(name) and choice.names.has(name)
   }
+}
+
+// Returns one of the values. Of numbers, the one nearest to zero is the easiest to read.
+pub fn Domain.sample(self) -> Value {
+  match self {
+    :numbers(range) => :number(0.clamp(range.low, range.high))
+    :categories(choice) => :category(choice.names.key_at(0))
+  }
+}
+
+pub fn Domain.can_pass(self, test: Test) -> Bool {
+  match test {
+    :at_least(limit) => self is :numbers(range) and range.high >= limit
+    :at_most(limit) => self is :numbers(range) and range.low <= limit
+    :one_of(names) => self is :categories(choice) and choice.names.has_any(names)
+  }
+}
+
+pub fn Domain.must_pass(self, test: Test) -> Bool {
+  match test {
+    :at_least(limit) => self is :numbers(range) and range.low >= limit
+    :at_most(limit) => self is :numbers(range) and range.high <= limit
+    :one_of(names) => self is :categories(choice) and names.has_all(choice.names)
+  }
+}
+
+// Returns the values that pass the test, if there are any.
+pub fn Domain.passing(self, test: Test) -> Domain? {
+  match (self, test) {
+    (:numbers(range), :at_least(limit)) => numbers(max(range.low, limit), range.high)
+    (:numbers(range), :at_most(limit)) => numbers(range.low, min(range.high, limit))
+    (:categories(choice), :one_of(names)) => categories(choice.names.intersection(names))
+    else => none
+  }
+}
+
+// Returns the values that fail the test, if there are any.
+pub fn Domain.failing(self, test: Test) -> Domain? {
+  if @must_pass(test) { return none }
+  match (self, test) {
+    (:numbers(range), :at_least(limit)) => numbers(range.low, min(range.high, limit - 1))
+    (:numbers(range), :at_most(limit)) => numbers(max(range.low, limit + 1), range.high)
+    (:categories(choice), :one_of(names)) => categories(choice.names.difference(names))
+    else => self
+  }
+}
+
+pub fn numbers(low: Int, high: Int) -> Domain? {
+  if low <= high { :numbers(Range { low, high }) } else { none }
+}
+
+pub fn categories(take names: Set<Text>) -> Domain? {
+  if names.is_empty() { none } else { :categories(Choice { names }) }
 }

@@ -1,6 +1,6 @@
 // A table as its user writes it, with fields known by name, and how that's checked.
 
-import ./domains { Choice, Domain, Range }
+import ./domains { Domain }
 import ./rules { Condition, Rule, Test }
 
 // One of a table's inputs, and the values that it can take.
@@ -75,9 +75,8 @@ pub fn domains_of(fields: [Field]) -> List<Domain> {
 
 fn Field.domain(self) -> Domain? {
   match @values {
-    :numbers(low, high) => if low <= high { :numbers(Range { low, high }) } else { none }
-    :categories([]) => none
-    :categories(names) => :categories(Choice { names: Set.of(names) })
+    :numbers(low, high) => domains.numbers(low, high)
+    :categories(names) => domains.categories(Set.of(names))
   }
 }
 
