@@ -26,6 +26,10 @@ pub fn Region.may_match(self, rule: Rule) -> Bool {
   rule.conditions.all(condition => @domains[condition.field].can_pass(condition.test))
 }
 
+pub fn Region.must_match(self, rule: Rule) -> Bool {
+  rule.conditions.all(condition => @domains[condition.field].must_pass(condition.test))
+}
+
 // Returns a part of the region in which none of the rules matches, or none if they cover all of it.
 //
 // This is as hard as satisfiability, and it's searched in the same way. An input has to fail some

@@ -12,6 +12,15 @@ pub type Slip =
   | dropped_row(Size)
   | swapped_rows(Size, Size)  // The earlier row comes first.
 
+// The rows above this one are the same with the slip as without it.
+pub fn Slip.first_row(self) -> Size {
+  match self {
+    :shifted_threshold(place, _) | :dropped_condition(place) | :dropped_category(place, _) =>
+      place.row
+    :dropped_row(row) | :swapped_rows(row, _) => row
+  }
+}
+
 // Lists the slips that only a few inputs can catch first, since the cases that are built for those
 // often catch the rest.
 pub fn likely_slips(rules: [Frozen<Rule>]) -> List<Slip> {
