@@ -2,7 +2,9 @@
 
 pub module
 
+import ./src/generation { catch_slips }
 import ./src/regions { Region }
+import ./src/reports
 import ./src/rules { Rule, outcome_of }
 import ./src/slips { likely_slips, slipped }
 import ./src/written
@@ -12,6 +14,9 @@ pub type Row = written.Row
 pub type TableProblem = written.TableProblem
 pub type Slip = slips.Slip
 pub type Place = slips.Place
+pub type Case = reports.Case
+pub type Catch = reports.Catch
+pub type Report = reports.Report
 
 // An input is a list with a Value for each field, in the order that the fields were declared.
 pub type Value = rules.Value
@@ -37,6 +42,9 @@ pub fn Table.outcome(self, input: [Value]) -> Text? {
 
   outcome_of(@rules, input)
 }
+
+// Returns cases that catch every likely slip that can be caught, and lists the slips that can't.
+pub fn Table.generate(self) -> Report { catch_slips(@rules, @inputs) }
 
 // Returns every slip that's tried on this table.
 pub fn Table.slips(self) -> List<Slip> { likely_slips(@rules) }

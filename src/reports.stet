@@ -1,0 +1,16 @@
+// What the package returns.
+
+import ./rules { Value }
+import ./slips { Slip }
+
+// `expected` is none if no row matches the input.
+pub data Case { input: List<Value>, expected: Text? }
+
+// A slip, and the position in the report of a case whose outcome it changes.
+pub data Catch { slip: Slip, case: Size }
+
+pub data Report {
+  cases: List<Case>,
+  caught: List<Catch>,
+  harmless: List<Slip>,  // No input within the domains tells these from the table itself.
+}
