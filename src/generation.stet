@@ -1,23 +1,41 @@
 // Makes each likely slip in turn, and builds a case that catches it.
+//
+// A case starts as a draft, which is a region whose inputs all catch the slips that it was given. A
+// later slip narrows a draft if it can, so one case often serves many.
 
 import ./regions { Region }
 import ./reports { Case, Catch, Report }
-import ./rules { Rule, outcome_of }
+import ./rules { Rule, Value, outcome_of }
 import ./search { Comparison }
 import ./slips { Slip, likely_slips }
 
 pub fn catch_slips(rules: [Frozen<Rule>], inputs: Region) -> Report {
-  var cases = List<Case>(), caught = List<Catch>(), harmless = List<Slip>()
+  var drafts = List<Region>(), caught = List<Catch>(), harmless = List<Slip>()
   for slip in likely_slips(rules) {
-    difference = Comparison(rules, slip).difference_in(inputs) else {
+    comparison = Comparison(rules, slip)
+    if comparison.difference_in(inputs) is some(difference) {
+      caught.push(Catch { slip, case: draft_for(edit drafts, comparison, difference) })
+    } else {
       harmless.push(slip)
-      continue
     }
-
-    input = difference.sample()
-    caught.push(Catch { slip, case: cases.size })
-    cases.push(Case { input, expected: outcome_of(rules, input) })
   }
 
-  Report { cases, caught, harmless }
+  Report { cases: drafts.map(draft => case_for(rules, draft.sample())), caught, harmless }
+}
+
+// Narrows a draft so that it catches the slip too, or else adds `fresh`. Returns its position.
+fn draft_for(edit drafts: List<Region>, comparison: Comparison, take fresh: Region) -> Size {
+  for at in 0..drafts.size {
+    if comparison.difference_in(drafts[at]) is some(narrowed) {
+      drafts[at] = narrowed
+      return at
+    }
+  }
+
+  drafts.push(fresh)
+  drafts.size - 1
+}
+
+fn case_for(rules: [Frozen<Rule>], take input: List<Value>) -> Case {
+  Case { expected: outcome_of(rules, input), input }
 }

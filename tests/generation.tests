@@ -1,0 +1,66 @@
+import ruleslips { Case, Field, Report, Row, Table }
+import ./samples { fares, rider }
+
+fn harmless_in_words(table: Table) -> List<Text> {
+  table.generate().harmless.map(slip => table.describe(slip))
+}
+
+test "the cases stand on both sides of each threshold" {
+  expect fares().generate().cases == [
+    Case { input: rider(4, "none"), expected: "free" },
+    Case { input: rider(5, "student"), expected: "full" },
+    Case { input: rider(15, "student"), expected: "full" },
+    Case { input: rider(16, "student"), expected: "reduced" },
+    Case { input: rider(25, "staff"), expected: "reduced" },
+    Case { input: rider(26, "student"), expected: "full" },
+    Case { input: rider(16, "none"), expected: "full" },
+  ]
+}
+
+test "one case stands on all of a row's thresholds at once" {
+  fields = ["a", "b", "c"].map(name => Field.numbers(name, 0, 99))
+  table = Table.new(fields, [Row("yes").at_least("a", 10).at_most("b", 20).at_least("c", 30)])
+  cases = table.generate().cases
+
+  // Each threshold also needs a case that fails only it.
+  expect cases.size == 4
+  expect cases.has(Case { input: [:number(10), :number(20), :number(30)], expected: "yes" })
+}
+
+test "the slips that make no difference are listed" {
+  expect harmless_in_words(fares()) == ["rows 1 and 2 swapped"]
+}
+
+test "every slip of a row that's out of reach makes no difference, except moving it up" {
+  table = Table.new(
+    [Field.numbers("n", 0, 99)],
+    [Row("some").at_least("n", 10), Row("many").at_least("n", 50)],
+  )
+
+  expect harmless_in_words(table)
+    == ["row 2: n >= 50 shifted to 49", "row 2: n >= 50 shifted to 51", "row 2 dropped"]
+}
+
+test "a table with no rows has no slips" {
+  expect Table.new([Field.numbers("n", 0, 9)], []).generate()
+    == Report { cases: [], caught: [], harmless: [] }
+}
+
+test "a table with no fields has one input" {
+  expect Table.new([], [Row("a"), Row("b")]).generate().cases == [Case { input: [], expected: "a" }]
+}
+
+test "thresholds at the ends of Int get their cases" {
+  (lowest, highest) = (Int.min_value(), Int.max_value())
+  table = Table.new(
+    [Field.numbers("n", lowest, highest)],
+    [Row("bottom").at_most("n", lowest), Row("top").at_least("n", highest)],
+  )
+
+  expect Set.of(table.generate().cases) == Set.of([
+    Case { input: [:number(lowest)], expected: "bottom" },
+    Case { input: [:number(lowest + 1)], expected: none },
+    Case { input: [:number(highest - 1)], expected: none },
+    Case { input: [:number(highest)], expected: "top" },
+  ])
+}
