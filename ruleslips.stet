@@ -7,6 +7,7 @@ import ./src/regions { Region }
 import ./src/reports
 import ./src/rules { Rule, outcome_of }
 import ./src/slips { likely_slips, slipped }
+import ./src/trimming { trim }
 import ./src/written
 
 pub type Field = written.Field
@@ -44,7 +45,11 @@ pub fn Table.outcome(self, input: [Value]) -> Text? {
 }
 
 // Returns cases that catch every likely slip that can be caught, and lists the slips that can't.
-pub fn Table.generate(self) -> Report { catch_slips(@rules, @inputs) }
+pub fn Table.generate(self) -> Report {
+  var report = catch_slips(@rules, @inputs)
+  trim(edit report, @rules)
+  report
+}
 
 // Returns every slip that's tried on this table.
 pub fn Table.slips(self) -> List<Slip> { likely_slips(@rules) }

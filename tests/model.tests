@@ -123,6 +123,10 @@ fn expect_rules_hold(lines: [Line]) {
   for slip in report.harmless {
     expect everywhere.all(point => decide(wrong[slip], point) == decide(lines, point))
   }
+
+  catchers =
+    wrong.map((_, other) => points.filter(point => decide(other, point) != decide(lines, point)))
+  for point in points { expect catchers.has([point]) }
 }
 
 type DrawnCheck = floor(Axis, Limit) | ceiling(Axis, Limit) | colors(List<Color>)
