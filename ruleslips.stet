@@ -22,6 +22,19 @@ pub type Report = reports.Report
 // An input is a list with a Value for each field, in the order that the fields were declared.
 pub type Value = rules.Value
 
+// Why one of the user's own cases was refused, and its position, from 0. To keep such a case would
+// hand back a test that the table itself fails, or one about which it says nothing.
+pub type CaseProblem = outside_domains(Size) | wrong_outcome(Size)
+
+CaseProblem is Shown {
+  fn text(self) -> Text {
+    match self {
+      :outside_domains(at) => "case {at + 1} doesn't have one value from each field's domain"
+      :wrong_outcome(at) => "case {at + 1} expects an outcome that the table doesn't give"
+    }
+  }
+}
+
 // Rows that have been checked against their fields.
 pub type Table { field_names: List<Text>, inputs: Region, rules: List<Frozen<Rule>> }
 
@@ -45,9 +58,15 @@ pub fn Table.outcome(self, input: [Value]) -> Text? {
 }
 
 // Returns cases that catch every likely slip that can be caught, and lists the slips that can't.
-pub fn Table.generate(self) -> Report {
-  var report = catch_slips(@rules, @inputs)
-  trim(edit report, @rules)
+// The cases begin with `own`, and others are added only for the slips that those miss.
+pub fn Table.generate(self, own: [Case] = []) -> Report fails CaseProblem {
+  for at, case in own {
+    if not @allows(case.input) { fail :outside_domains(at) }
+    if case.expected != @outcome(case.input) { fail :wrong_outcome(at) }
+  }
+
+  var report = catch_slips(@rules, @inputs, own)
+  trim(edit report, @rules, own.size)
   report
 }
 

@@ -9,18 +9,24 @@ import ./rules { Rule, Value, outcome_of }
 import ./search { Comparison }
 import ./slips { Slip, likely_slips }
 
-pub fn catch_slips(rules: [Frozen<Rule>], inputs: Region) -> Report {
+// The report's cases begin with `own`, and a slip that one of those catches gets no other.
+pub fn catch_slips(rules: [Frozen<Rule>], inputs: Region, own: [Case]) -> Report {
   var drafts = List<Region>(), caught = List<Catch>(), harmless = List<Slip>()
   for slip in likely_slips(rules) {
     comparison = Comparison(rules, slip)
-    if comparison.difference_in(inputs) is some(difference) {
-      caught.push(Catch { slip, case: draft_for(edit drafts, comparison, difference) })
-    } else {
+    difference = comparison.difference_in(inputs) else {
       harmless.push(slip)
+      continue
     }
+
+    case = own.find_where(each => comparison.differs_on(each.input)) else {
+      own.size + draft_for(edit drafts, comparison, difference)
+    }
+
+    caught.push(Catch { slip, case })
   }
 
-  Report { cases: drafts.map(draft => case_for(rules, draft.sample())), caught, harmless }
+  Report { cases: own + drafts.map(draft => case_for(rules, draft.sample())), caught, harmless }
 }
 
 // Narrows a draft so that it catches the slip too, or else adds `fresh`. Returns its position.

@@ -5,9 +5,10 @@ import ./reports { Case, Report }
 import ./rules { Rule }
 import ./search { Comparison }
 
-pub fn trim(edit report: Report, rules: [Frozen<Rule>]) {
+// The first `own_count` cases are the user's, and always stay.
+pub fn trim(edit report: Report, rules: [Frozen<Rule>], own_count: Size) {
   // A case that's needed stays needed when others go, so one pass is enough.
-  for case in reverse 0..report.cases.size {
+  for case in reverse own_count..report.cases.size {
     if hand_over(edit report, rules, case) { remove_case(edit report, case) }
   }
 }

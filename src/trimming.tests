@@ -10,7 +10,7 @@ const no_row: Slip = :dropped_row(0)
 fn trimmed(cases: [Case], caught: [Catch]) -> Report {
   table = written.rules_of([Row("adult").at_least("age", 18)], [Field.numbers("age", 0, 120)])
   var report = Report { cases, caught, harmless: [] }
-  trim(edit report, table)
+  trim(edit report, table, 0)
   report
 }
 

@@ -2,7 +2,7 @@
 // model is written from the spec, and shares no code with the package.
 
 import random
-import ruleslips { Field, Place, Report, Row, Slip, Table, Value }
+import ruleslips { Case, Field, Place, Report, Row, Slip, Table, Value }
 
 type Color = red | green | blue
 type Axis = x | y
@@ -102,8 +102,11 @@ fn real_table(lines: [Line]) -> Table {
   }))
 }
 
-fn expect_rules_hold(lines: [Line]) {
-  report = real_table(lines).generate()
+fn expect_rules_hold(lines: [Line], own_points: [Point]) {
+  own = own_points.map(point => Case { input: point.input(), expected: decide(lines, point) })
+  report = real_table(lines).generate(own)
+  expect report.cases[..own.size] == own
+
   everywhere = all_points()
   points = report.cases.map(case => {
     everywhere.first_where(point => point.input() == case.input)
@@ -118,6 +121,8 @@ fn expect_rules_hold(lines: [Line]) {
 
   for each in report.caught {
     expect decide(wrong[each.slip], points[each.case]) != report.cases[each.case].expected
+    expect (each.case < own.size)
+      == own_points.any(point => decide(wrong[each.slip], point) != decide(lines, point))
   }
 
   for slip in report.harmless {
@@ -126,21 +131,23 @@ fn expect_rules_hold(lines: [Line]) {
 
   catchers =
     wrong.map((_, other) => points.filter(point => decide(other, point) != decide(lines, point)))
-  for point in points { expect catchers.has([point]) }
+  for point in points[own.size..] { expect catchers.has([point]) }
 }
 
 type DrawnCheck = floor(Axis, Limit) | ceiling(Axis, Limit) | colors(List<Color>)
 data DrawnLine { checks: [DrawnCheck?; 3], outcome: Color }
 
-test "the rules hold for any small table" (drawn: [DrawnLine?; 6]) {
-  expect_rules_hold(drawn.filter_map(line => line).map(line => Line {
+test "the rules hold for any small table" (drawn: [DrawnLine?; 6], own: [u8?; 3]) {
+  lines = drawn.filter_map(line => line).map(line => Line {
     outcome: line.outcome.name,
     checks: line.checks.filter_map(check => match try check {
       :floor(axis, limit) => Check.floor(axis, limit)
       :ceiling(axis, limit) => Check.ceiling(axis, limit)
       :colors(colors) => Check.colors(colors)
     }),
-  }))
+  })
+
+  expect_rules_hold(lines, own.filter_map(pick => all_points()[Int(try pick) % 75]))
 }
 
 // Generated rows often match everything or nothing. These are narrow, so many of them matter.
@@ -159,5 +166,6 @@ fn narrow_line(edit rng: random.Rng) -> Line {
 
 test "the rules hold for a table of overlapping rows" (seed: u32) {
   var rng = random.new(seed)
-  expect_rules_hold(List.filled_by(2 + rng.below(9), _ => narrow_line(edit rng)))
+  lines = List.filled_by(2 + rng.below(9), _ => narrow_line(edit rng))
+  expect_rules_hold(lines, List.filled_by(rng.below(4), _ => all_points()[rng.below(75)]))
 }
