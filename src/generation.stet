@@ -9,9 +9,18 @@ import ./rules { Rule, Value, outcome_of }
 import ./search { Comparison }
 import ./slips { Slip, likely_slips }
 
+// `row` is the one that decides the region's sample. A slip below it is hardly ever caught in the
+// region, so it isn't tried there.
+type Draft { region: Region, row: Size }
+
+fn Draft.new(take region: Region, rules: [Frozen<Rule>]) -> Draft {
+  sample = region.sample()
+  Draft { region, row: rules.find_where(rule => rule.matches(sample)) else rules.size }
+}
+
 // The report's cases begin with `own`, and a slip that one of those catches gets no other.
 pub fn catch_slips(rules: [Frozen<Rule>], inputs: Region, own: [Case]) -> Report {
-  var drafts = List<Region>(), caught = List<Catch>(), harmless = List<Slip>()
+  var drafts = List<Draft>(), caught = List<Catch>(), harmless = List<Slip>()
   for slip in likely_slips(rules) {
     comparison = Comparison(rules, slip)
     difference = comparison.difference_in(inputs) else {
@@ -26,19 +35,24 @@ pub fn catch_slips(rules: [Frozen<Rule>], inputs: Region, own: [Case]) -> Report
     caught.push(Catch { slip, case })
   }
 
-  Report { cases: own + drafts.map(draft => case_for(rules, draft.sample())), caught, harmless }
+  Report {
+    cases: own + drafts.map(draft => case_for(rules, draft.region.sample())),
+    caught,
+    harmless,
+  }
 }
 
 // Narrows a draft so that it catches the slip too, or else adds `fresh`. Returns its position.
-fn draft_for(edit drafts: List<Region>, comparison: Comparison, take fresh: Region) -> Size {
+fn draft_for(edit drafts: List<Draft>, comparison: Comparison, take fresh: Region) -> Size {
   for at in 0..drafts.size {
-    if comparison.difference_in(drafts[at]) is some(narrowed) {
-      drafts[at] = narrowed
+    if drafts[at].row < comparison.row { continue }
+    if comparison.difference_in(drafts[at].region) is some(narrowed) {
+      drafts[at] = Draft(narrowed, comparison.right)
       return at
     }
   }
 
-  drafts.push(fresh)
+  drafts.push(Draft(fresh, comparison.right))
   drafts.size - 1
 }
 

@@ -36,8 +36,8 @@ pub fn Region.must_match(self, rule: Rule) -> Bool {
 // condition of each rule, so the rule that leaves the fewest to choose from is taken first.
 pub fn Region.avoiding(self, rules: [Frozen<Rule>]) -> Region? {
   var others = rules.filter(rule => @may_match(rule))
-  at = others.find_min_by(rule => @count_ways_out(rule)) else return self
-  tightest = others.remove(at)
+  if others.is_empty() { return self }
+  tightest = others.remove(@find_tightest(others))
 
   var unsearched = self
   for condition in tightest.conditions {
@@ -48,6 +48,18 @@ pub fn Region.avoiding(self, rules: [Frozen<Rule>]) -> Region? {
   }
 
   none
+}
+
+// Of rules that are equally tight, this picks the last. Later rows tend to be broader, as tiers
+// are, so getting clear of one often gets clear of those above it too.
+fn Region.find_tightest(self, rules: [Frozen<Rule>]) -> Size {
+  var tightest = 0, fewest = Int.max_value()
+  for at, rule in rules {
+    ways_out = @count_ways_out(rule)
+    if ways_out <= fewest { (tightest, fewest) = (at, ways_out) }
+  }
+
+  tightest
 }
 
 fn Region.count_ways_out(self, rule: Rule) -> Int {

@@ -6,14 +6,24 @@ import ./slips { Slip, slipped }
 
 // A table's rules beside the ones that a slip leaves. They agree on any input that isn't decided at
 // `row` by one of them, so that's the only place to search.
-pub type Comparison { right: [Frozen<Rule>], wrong: List<Frozen<Rule>>, row: Size }
+pub type Comparison {
+  pub readonly right: [Frozen<Rule>],
+  wrong: List<Frozen<Rule>>,
+  pub readonly row: Size,
+}
 
 pub fn Comparison.new(rules: [Frozen<Rule>], slip: Slip) -> Comparison {
   Comparison { right: rules, wrong: slipped(rules, slip), row: slip.first_row() }
 }
 
 pub fn Comparison.differs_on(self, input: [Value]) -> Bool {
+  // Most inputs miss the row, which is much quicker to find out.
+  if not matches_at(@right, @row, input) and not matches_at(@wrong, @row, input) { return false }
   outcome_of(@right, input) != outcome_of(@wrong, input)
+}
+
+fn matches_at(rules: [Frozen<Rule>], row: Size, input: [Value]) -> Bool {
+  row < rules.size and rules[row].matches(input)
 }
 
 // Returns a part of the region in which every input catches the slip, or none if no input does.
@@ -29,6 +39,7 @@ fn disputed(region: Region, ours: [Frozen<Rule>], theirs: [Frozen<Rule>], row: S
 
   // The tables agree if an earlier row decides, or if theirs reaches the same outcome another way.
   var agreeing = ours[..row].filter(earlier => inside.may_match(earlier))
+  if agreeing.any(earlier => inside.must_match(earlier)) { return none }
   for rival in theirs[row..] {
     if not inside.may_match(rival) { continue }
     if rival.outcome == rule.outcome {

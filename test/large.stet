@@ -1,0 +1,80 @@
+// Runs large tables of several shapes through the package, and prints how long each takes. The
+// argument is the number of rows.
+
+import random
+import ruleslips { Field, Report, Row, Table }
+
+// Each row overlaps every later one, so every swap matters.
+fn tiers(rows: Size) -> Table {
+  fields = [Field.numbers("weight", 0, 1_000_000)]
+  Table.new(fields, List.filled_by(rows, at => Row("tier {at}").at_most("weight", 10 * at + 10)))
+}
+
+// The first row hides all of the others.
+fn hidden(rows: Size) -> Table {
+  fields = [Field.numbers("weight", 0, 1_000_000)]
+  Table.new(fields, List.filled_by(rows, at => Row("tier {at}").at_least("weight", 10 * at + 10)))
+}
+
+// Ten zones of twenty countries, each with its own bands. No two rows overlap.
+fn tariff(rows: Size) -> Table {
+  countries = List.filled_by(200, at => "country {at}")
+  fields = [Field.categories("country", countries), Field.numbers("weight", 0, 1_000_000)]
+  Table.new(fields, List.filled_by(rows, at => {
+    (zone, band) = (at % 10, at / 10)
+    Row("price {at}")
+      .one_of("country", countries[20 * zone..20 * zone + 20])
+      .between("weight", 100 * band, 100 * band + 99)
+  }))
+}
+
+// Each row has ranges on four of twelve fields, so the rows overlap in no regular way.
+fn tangle(rows: Size) -> Table {
+  var rng = random.new(1)
+  fields = List.filled_by(12, at => Field.numbers("field {at}", 0, 99))
+  Table.new(fields, List.filled_by(rows, _ => {
+    var row = Row("outcome {rng.below(5)}")
+    for _ in 0..4 {
+      low = rng.below(60)
+      row = row.between("field {rng.below(12)}", low, low + 40)
+    }
+
+    row
+  }))
+}
+
+// Checks the promises about inputs, and about a few thousand catches from all through the list.
+fn is_sound(table: Table, report: Report) -> Bool {
+  for at in 0..report.caught.size by 1 + report.caught.size / 2_000 {
+    case = report.cases[report.caught[at].case]
+    if table.with_slip(report.caught[at].slip).outcome(case.input) == case.expected { return false }
+  }
+
+  report.caught.size + report.harmless.size == table.slips().size
+    and report.cases.all(case => table.allows(case.input))
+}
+
+fn main() -> u8 {
+  rows = match Env.args() {
+    [] => 300
+    [count] => count.to_int() else panic("the number of rows isn't a number")
+    else => panic("there's more than one argument")
+  }
+
+  tables = [
+    ("tiers", tiers(rows)),
+    ("hidden", hidden(rows)),
+    ("tariff", tariff(rows)),
+    ("tangle", tangle(rows)),
+  ]
+  for (name, table) in tables {
+    start = Clock.monotonic()
+    report = table.generate()
+    Log.line(
+      "{name}: {report.cases.size} cases catch {report.caught.size} slips, and {report.harmless.size} make no difference, in {Clock.monotonic() - start}"
+    )
+    if not is_sound(table, report) { return 1 }
+  }
+
+  0
+}
