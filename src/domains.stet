@@ -17,6 +17,8 @@ pub fn Domain.has(self, value: Value) -> Bool {
 
 // Returns one of the values. Of numbers, the one nearest to zero is the easiest to read.
 pub fn Domain.sample(self) -> Value {
+  claim @has(result)
+
   match self {
     :numbers(range) => :number(0.clamp(range.low, range.high))
     :categories(choice) => :category(choice.names.key_at(0))
@@ -24,6 +26,10 @@ pub fn Domain.sample(self) -> Value {
 }
 
 pub fn Domain.can_pass(self, test: Test) -> Bool {
+  claim every value: Value {
+    if @has(value) and test.passes(value) { result }
+  }
+
   match test {
     :at_least(limit) => self is :numbers(range) and range.high >= limit
     :at_most(limit) => self is :numbers(range) and range.low <= limit
@@ -32,6 +38,10 @@ pub fn Domain.can_pass(self, test: Test) -> Bool {
 }
 
 pub fn Domain.must_pass(self, test: Test) -> Bool {
+  claim every value: Value {
+    if result and @has(value) { test.passes(value) }
+  }
+
   match test {
     :at_least(limit) => self is :numbers(range) and range.low >= limit
     :at_most(limit) => self is :numbers(range) and range.high <= limit
@@ -41,6 +51,10 @@ pub fn Domain.must_pass(self, test: Test) -> Bool {
 
 // Returns the values that pass the test, if there are any.
 pub fn Domain.passing(self, test: Test) -> Domain? {
+  claim every value: Value {
+    (result is some(part) and part.has(value)) == (@has(value) and test.passes(value))
+  }
+
   match (self, test) {
     (:numbers(range), :at_least(limit)) => numbers(max(range.low, limit), range.high)
     (:numbers(range), :at_most(limit)) => numbers(range.low, min(range.high, limit))
@@ -51,6 +65,10 @@ pub fn Domain.passing(self, test: Test) -> Domain? {
 
 // Returns the values that fail the test, if there are any.
 pub fn Domain.failing(self, test: Test) -> Domain? {
+  claim every value: Value {
+    (result is some(part) and part.has(value)) == (@has(value) and not test.passes(value))
+  }
+
   if @must_pass(test) { return none }
   match (self, test) {
     (:numbers(range), :at_least(limit)) => numbers(range.low, min(range.high, limit - 1))

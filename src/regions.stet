@@ -1,7 +1,7 @@
 // A set of inputs, in which each field ranges over a domain of its own.
 
 import ./domains { Domain }
-import ./rules { Condition, Rule, Value }
+import ./rules { Condition, Rule, Value, any_matches }
 
 pub data Region { domains: List<Domain> }
 
@@ -9,24 +9,51 @@ pub fn Region.has(self, input: [Value]) -> Bool {
   input.size == @domains.size and every field, domain in @domains { domain.has(input[field]) }
 }
 
-pub fn Region.sample(self) -> List<Value> { @domains.map(domain => domain.sample()) }
+pub spec fn is_in(part: Region?, input: [Value]) -> Bool {
+  part is some(region) and region.has(input)
+}
+
+pub fn Region.sample(self) -> List<Value> {
+  claim @has(result)
+
+  @domains.map(domain => domain.sample())
+}
 
 // Returns the inputs that match the rule, if there are any.
 pub fn Region.matching(self, rule: Rule) -> Region? {
+  claim every input: List<Value> {
+    is_in(result, input) == (@has(input) and rule.matches(input))
+  }
+
   if not @may_match(rule) { return none }
 
   var part = self
-  for condition in rule.conditions { part = try part.passing(condition) }
+  for at, condition in rule.conditions {
+    invariant every input: List<Value> {
+      part.has(input) == (@has(input) and rule.conditions[..at].all(each => each.holds(input)))
+    }
+
+    part = try part.passing(condition)
+  }
+
   part
 }
 
 // A quick test that rules most rules out. It may be true of a rule whose conditions contradict each
 // other.
 pub fn Region.may_match(self, rule: Rule) -> Bool {
+  claim every input: List<Value> {
+    if @has(input) and rule.matches(input) { result }
+  }
+
   rule.conditions.all(condition => @domains[condition.field].can_pass(condition.test))
 }
 
 pub fn Region.must_match(self, rule: Rule) -> Bool {
+  claim every input: List<Value> {
+    if result and @has(input) { rule.matches(input) }
+  }
+
   rule.conditions.all(condition => @domains[condition.field].must_pass(condition.test))
 }
 
@@ -35,13 +62,34 @@ pub fn Region.must_match(self, rule: Rule) -> Bool {
 // This is as hard as satisfiability, and it's searched in the same way. An input has to fail some
 // condition of each rule, so the rule that leaves the fewest to choose from is taken first.
 pub fn Region.avoiding(self, rules: [Frozen<Rule>]) -> Region? {
+  claim every input: List<Value> {
+    if is_in(result, input) { @has(input) and not any_matches(rules, input) }
+  }
+
+  claim every input: List<Value> {
+    if result is none and @has(input) { any_matches(rules, input) }
+  }
+
+  claim terminates
+  decreases rules.size
+
   var others = rules.filter(rule => @may_match(rule))
   if others.is_empty() { return self }
   tightest = others.remove(@find_tightest(others))
 
   var unsearched = self
-  for condition in tightest.conditions {
+  for at, condition in tightest.conditions {
+    invariant every input: List<Value> {
+      unsearched.has(input)
+        == (@has(input) and tightest.conditions[..at].all(each => each.holds(input)))
+    }
+
+    invariant every input: List<Value> {
+      if @has(input) { unsearched.has(input) or any_matches(others, input) }
+    }
+
     if unsearched.failing(condition) is some(part) {
+      // allow(deep-input): each level takes one rule out, so it's no deeper than the table is long.
       if part.avoiding(others) is some(found) { return found }
       unsearched = try unsearched.passing(condition)
     }
@@ -67,11 +115,19 @@ fn Region.count_ways_out(self, rule: Rule) -> Int {
 }
 
 fn Region.passing(take self, condition: Condition) -> Region? {
+  claim every input: List<Value> {
+    is_in(result, input) == ((old self).has(input) and condition.holds(input))
+  }
+
   @domains[condition.field] = try @domains[condition.field].passing(condition.test)
   self
 }
 
 fn Region.failing(self, condition: Condition) -> Region? {
+  claim every input: List<Value> {
+    is_in(result, input) == (@has(input) and not condition.holds(input))
+  }
+
   domain = try @domains[condition.field].failing(condition.test)
   var part = self
   part.domains[condition.field] = domain

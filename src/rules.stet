@@ -28,6 +28,22 @@ pub fn Rule.matches(self, input: [Value]) -> Bool {
 // Returns the outcome of the first rule that matches, or none if no rule does. The rules are Frozen
 // so that the table for each slip can share those that it leaves alone.
 pub fn outcome_of(rules: [Frozen<Rule>], input: [Value]) -> Text? {
+  claim (result is none) == not any_matches(rules, input)
+  claim every row in 0..rules.size {
+    if decides(rules, row, input) { result == rules[row].outcome }
+  }
+
   at = try rules.find_where(rule => rule.matches(input))
   rules[at].outcome
+}
+
+pub spec fn any_matches(rules: [Frozen<Rule>], input: [Value]) -> Bool {
+  any rule in rules { rule.matches(input) }
+}
+
+// Whether `row` is the first that matches.
+pub spec fn decides(rules: [Frozen<Rule>], row: Int, input: [Value]) -> Bool {
+  0 <= row < rules.size
+    and rules[row].matches(input)
+    and every above in 0..row { not rules[above].matches(input) }
 }
