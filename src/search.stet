@@ -1,22 +1,42 @@
 // Finds the inputs whose outcome a slip changes.
 
-import ./regions { Region }
-import ./rules { Rule, Value, outcome_of }
+import ./regions { Region, is_in }
+import ./rules { Rule, Value, any_matches, outcome_of }
 import ./slips { Slip, slipped }
 
 // A table's rules beside the ones that a slip leaves. They agree on any input that isn't decided at
 // `row` by one of them, so that's the only place to search.
 pub type Comparison {
   pub readonly right: [Frozen<Rule>],
-  wrong: List<Frozen<Rule>>,
+  pub readonly wrong: List<Frozen<Rule>>,
   pub readonly row: Size,
+}
+  claim start_alike(@right, @wrong, @row)
+  claim every input: List<Value> {
+    if differ(@right, @wrong, input) {
+      matches_at(@right, @row, input) or matches_at(@wrong, @row, input)
+    }
+  }
+
+pub spec fn differ(ours: [Frozen<Rule>], theirs: [Frozen<Rule>], input: [Value]) -> Bool {
+  outcome_of(ours, input) != outcome_of(theirs, input)
+}
+
+spec fn start_alike(ours: [Frozen<Rule>], theirs: [Frozen<Rule>], rows: Size) -> Bool {
+  rows <= ours.size
+    and rows <= theirs.size
+    and every row in 0..rows { identical(ours[row], theirs[row]) }
 }
 
 pub fn Comparison.new(rules: [Frozen<Rule>], slip: Slip) -> Comparison {
+  claim identical(result.right, rules) and identical(result.wrong, slipped(rules, slip))
+
   Comparison { right: rules, wrong: slipped(rules, slip), row: slip.first_row() }
 }
 
 pub fn Comparison.differs_on(self, input: [Value]) -> Bool {
+  claim result == differ(@right, @wrong, input)
+
   // Most inputs miss the row, which is much quicker to find out.
   if not matches_at(@right, @row, input) and not matches_at(@wrong, @row, input) { return false }
   outcome_of(@right, input) != outcome_of(@wrong, input)
@@ -28,19 +48,49 @@ fn matches_at(rules: [Frozen<Rule>], row: Size, input: [Value]) -> Bool {
 
 // Returns a part of the region in which every input catches the slip, or none if no input does.
 pub fn Comparison.difference_in(self, region: Region) -> Region? {
+  claim every input: List<Value> {
+    if is_in(result, input) { region.has(input) and differ(@right, @wrong, input) }
+  }
+
+  claim every input: List<Value> {
+    if result is none and region.has(input) { not differ(@right, @wrong, input) }
+  }
+
   disputed(region, @right, @wrong, @row) else disputed(region, @wrong, @right, @row)
 }
 
 // Returns a part of the region that `ours` decides at `row`, and to which `theirs` gives another
 // outcome. The two have the same rules above that row.
 fn disputed(region: Region, ours: [Frozen<Rule>], theirs: [Frozen<Rule>], row: Size) -> Region? {
+  proved require start_alike(ours, theirs, row)
+  claim every input: List<Value> {
+    if is_in(result, input) { region.has(input) and differ(ours, theirs, input) }
+  }
+
+  claim every input: List<Value> {
+    if result is none and region.has(input) and matches_at(ours, row, input) {
+      not differ(ours, theirs, input)
+    }
+  }
+
   rule = try ours.get(row)
   inside = try region.matching(rule)
 
   // The tables agree if an earlier row decides, or if theirs reaches the same outcome another way.
   var agreeing = ours[..row].filter(earlier => inside.may_match(earlier))
   if agreeing.any(earlier => inside.must_match(earlier)) { return none }
-  for rival in theirs[row..] {
+  for at in row..theirs.size {
+    invariant every input: List<Value> {
+      if inside.has(input) and any_matches(theirs[..at], input) { any_matches(agreeing, input) }
+    }
+
+    invariant every input: List<Value> {
+      if inside.has(input) and any_matches(agreeing, input) {
+        any_matches(theirs[..at], input) and not differ(ours, theirs, input)
+      }
+    }
+
+    rival = theirs[at]
     if not inside.may_match(rival) { continue }
     if rival.outcome == rule.outcome {
       agreeing.push(rival)

@@ -17,7 +17,8 @@ pub fn Slip.first_row(self) -> Size {
   match self {
     :shifted_threshold(place, _) | :dropped_condition(place) | :dropped_category(place, _) =>
       place.row
-    :dropped_row(row) | :swapped_rows(row, _) => row
+    :dropped_row(row) => row
+    :swapped_rows(earlier, later) => min(earlier, later)
   }
 }
 
@@ -70,6 +71,8 @@ fn near_misses(place: Place, test: Test) -> List<Slip> {
 
 // Returns the rules as they would be with the slip made.
 pub fn slipped(rules: [Frozen<Rule>], slip: Slip) -> List<Frozen<Rule>> {
+  claim is_slipped(result, rules, slip)
+
   var changed = copy rules
   match slip {
     :shifted_threshold(place, to) => {
@@ -88,6 +91,45 @@ pub fn slipped(rules: [Frozen<Rule>], slip: Slip) -> List<Frozen<Rule>> {
   }
 
   changed
+}
+
+// What each slip does to a table.
+pub spec fn is_slipped(wrong: [Frozen<Rule>], right: [Frozen<Rule>], slip: Slip) -> Bool {
+  match slip {
+    :dropped_row(row) => row < right.size and identical(wrong, right.without(row))
+    :swapped_rows(a, b) => a < right.size
+      and b < right.size
+      and identical(wrong, right.with_item_at(a, right[b]).with_item_at(b, right[a]))
+    :shifted_threshold(place, _) | :dropped_category(place, _) | :dropped_condition(place) => {
+      row = place.row
+      row < right.size
+        and row < wrong.size
+        and identical(wrong, right.with_item_at(row, wrong[row]))
+        and is_slipped_rule(wrong[row], right[row], place.condition, slip)
+    }
+  }
+}
+
+spec fn is_slipped_rule(wrong: Rule, right: Rule, at: Size, slip: Slip) -> Bool {
+  if wrong.outcome != right.outcome or at >= right.conditions.size { return false }
+  if slip is :dropped_condition(_) {
+    return identical(wrong.conditions, right.conditions.without(at))
+  }
+
+  at < wrong.conditions.size
+    and identical(wrong.conditions, right.conditions.with_item_at(at, wrong.conditions[at]))
+    and wrong.conditions[at].field == right.conditions[at].field
+    and is_slipped_test(wrong.conditions[at].test, right.conditions[at].test, slip)
+}
+
+spec fn is_slipped_test(wrong: Test, right: Test, slip: Slip) -> Bool {
+  match (slip, right) {
+    (:shifted_threshold(_, to), :at_least(_)) => wrong == :at_least(to)
+    (:shifted_threshold(_, to), :at_most(_)) => wrong == :at_most(to)
+    (:dropped_category(_, dropped), :one_of(names)) => wrong is :one_of(left)
+      and every name: Text { left.has(name) == (names.has(name) and name != dropped) }
+    else => false
+  }
 }
 
 fn with_test(rules: [Frozen<Rule>], place: Place, take test: Test) -> Frozen<Rule> {
