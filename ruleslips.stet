@@ -60,6 +60,35 @@ pub fn Table.outcome(self, input: [Value]) -> Text? {
 // Returns cases that catch every likely slip that can be caught, and lists the slips that can't.
 // The cases begin with `own`, and others are added only for the slips that those miss.
 pub fn Table.generate(self, own: [Case] = []) -> Report fails CaseProblem {
+  // The user's cases are kept, and are only refused if one of them is wrong.
+  claim fails == own.any(case => not @agrees_with(case))
+  claim if succeeds { own.is_prefix_of(result.cases) }
+
+  // Every case is within the domains, and expects what the table gives.
+  claim if succeeds { result.cases.all(case => @agrees_with(case)) }
+
+  // Every slip is listed, and what's said of it is true.
+  claim if succeeds {
+    every slip in @slips() {
+      result.harmless.has(slip) or result.caught.any(each => each.slip == slip)
+    }
+  }
+
+  claim if succeeds {
+    every each in result.caught {
+      result.cases.get(each.case) is some(case)
+        and @with_slip(each.slip).outcome(case.input) != case.expected
+    }
+  }
+
+  claim if succeeds {
+    every slip in result.harmless {
+      every input: List<Value> {
+        if @allows(input) { @with_slip(slip).outcome(input) == @outcome(input) }
+      }
+    }
+  }
+
   for at, case in own {
     if not @allows(case.input) { fail :outside_domains(at) }
     if case.expected != @outcome(case.input) { fail :wrong_outcome(at) }
@@ -68,6 +97,10 @@ pub fn Table.generate(self, own: [Case] = []) -> Report fails CaseProblem {
   var report = catch_slips(@rules, @inputs, own)
   trim(edit report, @rules, own.size)
   report
+}
+
+spec fn Table.agrees_with(self, case: Case) -> Bool {
+  @allows(case.input) and case.expected == @outcome(case.input)
 }
 
 // Returns every slip that's tried on this table.

@@ -4,9 +4,9 @@
 // later slip narrows a draft if it can, so one case often serves many.
 
 import ./regions { Region }
-import ./reports { Case, Catch, Report }
+import ./reports { Case, Catch, Report, has_true_catches }
 import ./rules { Rule, Value, outcome_of }
-import ./search { Comparison }
+import ./search { Comparison, catches, differ, is_harmless }
 import ./slips { Slip, likely_slips }
 
 // `row` is the one that decides the region's sample. A slip below it is hardly ever caught in the
@@ -20,8 +20,37 @@ fn Draft.new(take region: Region, rules: [Frozen<Rule>]) -> Draft {
 
 // The report's cases begin with `own`, and a slip that one of those catches gets no other.
 pub fn catch_slips(rules: [Frozen<Rule>], inputs: Region, own: [Case]) -> Report {
+  claim has_true_catches(result, rules)
+  claim every slip in result.harmless { is_harmless(slip, rules, inputs) }
+  claim every slip in likely_slips(rules) {
+    result.harmless.has(slip) or result.caught.any(each => each.slip == slip)
+  }
+
+  claim own.size <= result.cases.size and every at, case in own { result.cases[at] == case }
+  claim every at in own.size..result.cases.size {
+    inputs.has(result.cases[at].input)
+      and result.cases[at].expected == outcome_of(rules, result.cases[at].input)
+  }
+
   var drafts = List<Draft>(), caught = List<Catch>(), harmless = List<Slip>()
-  for slip in likely_slips(rules) {
+  likely = likely_slips(rules)
+  for at, slip in likely {
+    invariant every done in likely[..at] {
+      harmless.has(done) or caught.any(each => each.slip == done)
+    }
+
+    invariant every each in harmless { is_harmless(each, rules, inputs) }
+    invariant every draft in drafts { is_within(draft.region, inputs) }
+    invariant every each in caught {
+      if each.case < own.size {
+        catches(own[each.case].input, rules, each.slip)
+      } else {
+        each.case - own.size < drafts.size and every input: List<Value> {
+          if drafts[each.case - own.size].region.has(input) { catches(input, rules, each.slip) }
+        }
+      }
+    }
+
     comparison = Comparison(rules, slip)
     difference = comparison.difference_in(inputs) else {
       harmless.push(slip)
@@ -44,6 +73,22 @@ pub fn catch_slips(rules: [Frozen<Rule>], inputs: Region, own: [Case]) -> Report
 
 // Narrows a draft so that it catches the slip too, or else adds `fresh`. Returns its position.
 fn draft_for(edit drafts: List<Draft>, comparison: Comparison, take fresh: Region) -> Size {
+  proved require every input: List<Value> {
+    if fresh.has(input) { differ(comparison.right, comparison.wrong, input) }
+  }
+
+  claim result < drafts.size and drafts.size >= old drafts.size
+  claim every input: List<Value> {
+    if drafts[result].region.has(input) { differ(comparison.right, comparison.wrong, input) }
+  }
+
+  claim every at in 0..drafts.size {
+    is_within(
+      drafts[at].region,
+      if at < old drafts.size { (old drafts)[at].region } else { old fresh },
+    )
+  }
+
   for at in 0..drafts.size {
     if drafts[at].row < comparison.row { continue }
     if comparison.difference_in(drafts[at].region) is some(narrowed) {
@@ -54,6 +99,12 @@ fn draft_for(edit drafts: List<Draft>, comparison: Comparison, take fresh: Regio
 
   drafts.push(Draft(fresh, comparison.right))
   drafts.size - 1
+}
+
+spec fn is_within(part: Region, whole: Region) -> Bool {
+  every input: List<Value> {
+    if part.has(input) { whole.has(input) }
+  }
 }
 
 fn case_for(rules: [Frozen<Rule>], take input: List<Value>) -> Case {

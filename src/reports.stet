@@ -1,6 +1,7 @@
 // What the package returns.
 
-import ./rules { Value }
+import ./rules { Rule, Value }
+import ./search { catches }
 import ./slips { Slip }
 
 // `expected` is none if no row matches the input.
@@ -13,4 +14,11 @@ pub data Report {
   cases: List<Case>,
   caught: List<Catch>,
   harmless: List<Slip>,  // No input within the domains tells these from the table itself.
+}
+
+// Whether each catch names a case whose outcome its slip really changes.
+pub spec fn has_true_catches(report: Report, rules: [Frozen<Rule>]) -> Bool {
+  every each in report.caught {
+    each.case < report.cases.size and catches(report.cases[each.case].input, rules, each.slip)
+  }
 }

@@ -22,6 +22,18 @@ pub spec fn differ(ours: [Frozen<Rule>], theirs: [Frozen<Rule>], input: [Value])
   outcome_of(ours, input) != outcome_of(theirs, input)
 }
 
+// Whether making the slip changes the input's outcome.
+pub spec fn catches(input: [Value], rules: [Frozen<Rule>], slip: Slip) -> Bool {
+  slipped(rules, slip) returns _ and differ(rules, slipped(rules, slip), input)
+}
+
+// Whether making the slip changes the outcome of no input in the region.
+pub spec fn is_harmless(slip: Slip, rules: [Frozen<Rule>], region: Region) -> Bool {
+  slipped(rules, slip) returns _ and every input: List<Value> {
+    if region.has(input) { not differ(rules, slipped(rules, slip), input) }
+  }
+}
+
 spec fn start_alike(ours: [Frozen<Rule>], theirs: [Frozen<Rule>], rows: Size) -> Bool {
   rows <= ours.size
     and rows <= theirs.size
@@ -29,7 +41,8 @@ spec fn start_alike(ours: [Frozen<Rule>], theirs: [Frozen<Rule>], rows: Size) ->
 }
 
 pub fn Comparison.new(rules: [Frozen<Rule>], slip: Slip) -> Comparison {
-  claim identical(result.right, rules) and identical(result.wrong, slipped(rules, slip))
+  claim identical(result.right, rules)
+  claim slipped(rules, slip) returns _ and identical(result.wrong, slipped(rules, slip))
 
   Comparison { right: rules, wrong: slipped(rules, slip), row: slip.first_row() }
 }

@@ -1,14 +1,27 @@
 // Removes the cases that aren't needed. A case that was built for one slip becomes spare if cases
 // that were built later happen to catch all that it does.
 
-import ./reports { Case, Report }
+import ./reports { Case, Report, has_true_catches }
 import ./rules { Rule }
-import ./search { Comparison }
+import ./search { Comparison, catches }
 
 // The first `own_count` cases are the user's, and always stay.
 pub fn trim(edit report: Report, rules: [Frozen<Rule>], own_count: Size) {
+  proved require own_count <= report.cases.size and has_true_catches(report, rules)
+  claim has_true_catches(report, rules)
+  claim has_same_slips(report, old report)
+  claim own_count <= report.cases.size
+    and report.cases[..own_count] == (old report).cases[..own_count]
+  claim every case in report.cases { (old report).cases.has(case) }
+
   // A case that's needed stays needed when others go, so one pass is enough.
   for case in reverse own_count..report.cases.size {
+    invariant case <= report.cases.size and has_true_catches(report, rules)
+    invariant has_same_slips(report, old report)
+    invariant own_count <= report.cases.size
+      and report.cases[..own_count] == (old report).cases[..own_count]
+    invariant every each in report.cases { (old report).cases.has(each) }
+
     if hand_over(edit report, rules, case) { remove_case(edit report, case) }
   }
 }
@@ -16,7 +29,17 @@ pub fn trim(edit report: Report, rules: [Frozen<Rule>], own_count: Size) {
 // Credits each of a case's catches to another case. Stops and returns false at one that no other
 // case makes.
 fn hand_over(edit report: Report, rules: [Frozen<Rule>], case: Size) -> Bool {
+  proved require has_true_catches(report, rules)
+  claim has_true_catches(report, rules) and has_same_slips(report, old report)
+  claim identical(report.cases, (old report).cases)
+  claim if result {
+    every each in report.caught { each.case != case }
+  }
+
   for at in 0..report.caught.size {
+    invariant has_true_catches(report, rules) and has_same_slips(report, old report)
+    invariant every done in 0..at { report.caught[done].case != case }
+
     if report.caught[at].case != case { continue }
     comparison = Comparison(rules, report.caught[at].slip)
     report.caught[at].case = other_catcher(report.cases, comparison, case) else return false
@@ -34,8 +57,21 @@ fn other_catcher(cases: [Case], comparison: Comparison, excluded: Size) -> Size?
 }
 
 fn remove_case(edit report: Report, case: Size) {
+  claim identical(report.cases, (old report).cases.without(case))
+    and has_same_slips(report, old report)
+  claim every at, was in (old report).caught {
+    report.caught[at].case == if was.case > case { was.case - 1 } else { was.case }
+  }
+
   _ = report.cases.remove(case)
   for edit each in report.caught {
     if each.case > case { each.case -= 1 }
   }
+}
+
+// Whether two reports list the same slips as caught, and the same ones as harmless.
+pub spec fn has_same_slips(report: Report, other: Report) -> Bool {
+  identical(report.harmless, other.harmless)
+    and report.caught.size == other.caught.size
+    and every at, each in report.caught { each.slip == other.caught[at].slip }
 }
