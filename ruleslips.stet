@@ -39,6 +39,18 @@ CaseProblem is Shown {
 pub type Table { field_names: List<Text>, inputs: Region, rules: List<Frozen<Rule>> }
 
 pub fn Table.new(fields: [Field], rows: [Row]) -> Table fails TableProblem {
+  claim if succeeds {
+    every input: List<Value> {
+      result.allows(input)
+        == (input.size == fields.size and every at, field in fields { field.allows(input[at]) })
+    }
+  }
+
+  claim if succeeds {
+    result.rules.size == rows.size
+      and every at, row in rows { written.is_rule_for(result.rules[at], row, fields) }
+  }
+
   inputs = Region { domains: written.domains_of(fields) }
   Table {
     field_names: fields.map(field => field.name),

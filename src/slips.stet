@@ -25,25 +25,95 @@ pub fn Slip.first_row(self) -> Size {
 // Lists the slips that only a few inputs can catch first, since the cases that are built for those
 // often catch the rest.
 pub fn likely_slips(rules: [Frozen<Rule>]) -> List<Slip> {
+  claim every slip: Slip { result.has(slip) == is_likely(slip, rules) }
+
   places = places_in(rules)
-  var slips = List<Slip>()
-  for place in places { slips.append(near_misses(place, test_at(rules, place))) }
-  for place in places { slips.push(:dropped_condition(place)) }
-  for row in 0..rules.size { slips.push(:dropped_row(row)) }
-  for later in 0..rules.size {
-    for earlier in 0..later { slips.push(:swapped_rows(earlier, later)) }
+  misses = places.flat_map(place => near_misses(place, test_at(rules, place)))
+  dropped_conditions = places.map(place => Slip.dropped_condition(place))
+  dropped_rows = List.filled_by(rules.size, row => Slip.dropped_row(row))
+  prove every slip: Slip {
+    if slip is :dropped_row(row) and row < rules.size { dropped_rows[row] == slip }
   }
 
-  slips
+  prove every slip: Slip {
+    if slip is :dropped_condition(place) and is_place(place, rules) {
+      places.has(place) and dropped_conditions.has(slip)
+    }
+  }
+
+  prove every slip: Slip {
+    if slip is :shifted_threshold(place, _) | :dropped_category(place, _)
+        and is_likely(slip, rules) {
+      places.has(place) and near_misses(place, test_at(rules, place)).has(slip) and misses.has(slip)
+    }
+  }
+
+  misses + dropped_conditions + dropped_rows + swaps_among(rules.size)
+}
+
+pub spec fn is_likely(slip: Slip, rules: [Frozen<Rule>]) -> Bool {
+  match slip {
+    :shifted_threshold(place, _) | :dropped_category(place, _) =>
+      is_place(place, rules) and is_near_miss(slip, place, test_at(rules, place))
+    :dropped_condition(place) => is_place(place, rules)
+    :dropped_row(row) => row < rules.size
+    :swapped_rows(earlier, later) => earlier < later < rules.size
+  }
+}
+
+spec fn is_near_miss(slip: Slip, place: Place, test: Test) -> Bool {
+  match test {
+    :at_least(limit) | :at_most(limit) =>
+      slip is :shifted_threshold(at, to) and at == place and (to == limit - 1 or to == limit + 1)
+    :one_of(names) =>
+      slip is :dropped_category(at, name) and at == place and names.has(name) and names.size > 1
+  }
+}
+
+spec fn is_place(place: Place, rules: [Frozen<Rule>]) -> Bool {
+  place.row < rules.size and place.condition < rules[place.row].conditions.size
 }
 
 fn places_in(rules: [Frozen<Rule>]) -> List<Place> {
+  claim every place: Place { result.has(place) == is_place(place, rules) }
+
   var places = List<Place>()
   for row, rule in rules {
-    for condition in 0..rule.conditions.size { places.push(Place { row, condition }) }
+    invariant every place: Place {
+      places.has(place) == (place.row < row and is_place(place, rules))
+    }
+
+    in_row = List.filled_by(rule.conditions.size, condition => Place { row, condition })
+    prove every place: Place {
+      if place.row == row and is_place(place, rules) { in_row[place.condition] == place }
+    }
+
+    places.append(in_row)
   }
 
   places
+}
+
+fn swaps_among(rows: Size) -> List<Slip> {
+  claim every slip: Slip {
+    result.has(slip) == (slip is :swapped_rows(a, b) and a < b < rows)
+  }
+
+  var swaps = List<Slip>()
+  for later in 0..rows {
+    invariant every slip: Slip {
+      swaps.has(slip) == (slip is :swapped_rows(a, b) and a < b < later)
+    }
+
+    with_later = List.filled_by(later, earlier => Slip.swapped_rows(earlier, later))
+    prove every slip: Slip {
+      if slip is :swapped_rows(a, b) and a < b and b == later { with_later[a] == slip }
+    }
+
+    swaps.append(with_later)
+  }
+
+  swaps
 }
 
 fn test_at(rules: [Frozen<Rule>], place: Place) -> read Test {
@@ -52,6 +122,8 @@ fn test_at(rules: [Frozen<Rule>], place: Place) -> read Test {
 
 // Returns the slips that change what one test says about just one value.
 fn near_misses(place: Place, test: Test) -> List<Slip> {
+  claim every slip: Slip { result.has(slip) == is_near_miss(slip, place, test) }
+
   var slips = List<Slip>()
   match test {
     // A shift past the end of Int would either change nothing or be the same as dropping the row.

@@ -1,7 +1,7 @@
 // A table as its user writes it, with fields known by name, and how that's checked.
 
 import ./domains { Domain }
-import ./rules { Condition, Rule, Test }
+import ./rules { Condition, Rule, Test, Value }
 
 // One of a table's inputs, and the values that it can take.
 pub type Field { pub readonly name: Text, values: Values }
@@ -65,12 +65,30 @@ TableProblem is Shown {
 }
 
 pub fn domains_of(fields: [Field]) -> List<Domain> {
+  claim if succeeds { result.size == fields.size }
+  claim if succeeds {
+    every at, field in fields {
+      every value: Value { result[at].has(value) == field.allows(value) }
+    }
+  }
+
+  claim if succeeds {
+    every at, field in fields { fields[..at].all(other => other.name != field.name) }
+  }
+
   var names = Set<Text>()
   for field in fields {
     if not names.add(field.name) { fail TableProblem.repeated_field(field.name) }
   }
 
   fields.map(field => field.domain() else fail TableProblem.empty_domain(field.name))
+}
+
+pub spec fn Field.allows(self, value: Value) -> Bool {
+  match @values {
+    :numbers(low, high) => value is :number(n) and low <= n <= high
+    :categories(names) => value is :category(name) and names.has(name)
+  }
 }
 
 fn Field.domain(self) -> Domain? {
@@ -81,6 +99,10 @@ fn Field.domain(self) -> Domain? {
 }
 
 pub fn rules_of(rows: [Row], fields: [Field]) -> List<Frozen<Rule>> {
+  claim if succeeds {
+    result.size == rows.size and every at, row in rows { is_rule_for(result[at], row, fields) }
+  }
+
   var rules = List<Frozen<Rule>>()
   for at, row in rows {
     conditions = row.conditions.map(condition => resolve(condition, fields, at))
@@ -88,6 +110,16 @@ pub fn rules_of(rows: [Row], fields: [Field]) -> List<Frozen<Rule>> {
   }
 
   rules
+}
+
+// Whether a rule has the row's outcome and conditions, with each on the field that the row names.
+pub spec fn is_rule_for(rule: Rule, row: Row, fields: [Field]) -> Bool {
+  rule.outcome == row.outcome
+    and rule.conditions.size == row.conditions.size
+    and every at, condition in rule.conditions {
+      identical(condition.test, row.conditions[at].test)
+        and fields.get(condition.field)?.name == row.conditions[at].field
+    }
 }
 
 // A test that doesn't suit its field is refused, since it's a typo that would never hold.
