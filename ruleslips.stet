@@ -101,6 +101,17 @@ pub fn Table.generate(self, own: [Case] = []) -> Report fails CaseProblem {
     }
   }
 
+  // Each generated case is the only one that catches some slip.
+  claim if succeeds {
+    every needed in own.size..result.cases.size {
+      any each in result.caught {
+        every at, case in result.cases {
+          at == needed or @with_slip(each.slip).outcome(case.input) == case.expected
+        }
+      }
+    }
+  }
+
   for at, case in own {
     if not @allows(case.input) { fail :outside_domains(at) }
     if case.expected != @outcome(case.input) { fail :wrong_outcome(at) }

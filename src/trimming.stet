@@ -13,16 +13,24 @@ pub fn trim(edit report: Report, rules: [Frozen<Rule>], own_count: Size) {
   claim own_count <= report.cases.size
     and report.cases[..own_count] == (old report).cases[..own_count]
   claim every case in report.cases { (old report).cases.has(case) }
+  claim every case in own_count..report.cases.size { is_needed(case, report, rules) }
 
   // A case that's needed stays needed when others go, so one pass is enough.
   for case in reverse own_count..report.cases.size {
     invariant case <= report.cases.size and has_true_catches(report, rules)
     invariant has_same_slips(report, old report)
+    invariant every done in case..report.cases.size { is_needed(done, report, rules) }
     invariant own_count <= report.cases.size
       and report.cases[..own_count] == (old report).cases[..own_count]
     invariant every each in report.cases { (old report).cases.has(each) }
 
-    if hand_over(edit report, rules, case) { remove_case(edit report, case) }
+    spec before = report
+    if hand_over(edit report, rules, case) {
+      remove_case(edit report, case)
+      prove every done in case..report.cases.size { is_needed(done, report, rules) } by {
+        stays_needed(done, case, before, report, rules)
+      }
+    }
   }
 }
 
@@ -32,6 +40,7 @@ fn hand_over(edit report: Report, rules: [Frozen<Rule>], case: Size) -> Bool {
   proved require has_true_catches(report, rules)
   claim has_true_catches(report, rules) and has_same_slips(report, old report)
   claim identical(report.cases, (old report).cases)
+  claim result or is_needed(case, report, rules)
   claim if result {
     every each in report.caught { each.case != case }
   }
@@ -69,9 +78,34 @@ fn remove_case(edit report: Report, case: Size) {
   }
 }
 
+// Whether some slip is caught by no other case.
+pub spec fn is_needed(case: Int, report: Report, rules: [Frozen<Rule>]) -> Bool {
+  any each in report.caught {
+    every at, other in report.cases { at == case or not catches(other.input, rules, each.slip) }
+  }
+}
+
 // Whether two reports list the same slips as caught, and the same ones as harmless.
 pub spec fn has_same_slips(report: Report, other: Report) -> Bool {
   identical(report.harmless, other.harmless)
     and report.caught.size == other.caught.size
     and every at, each in report.caught { each.slip == other.caught[at].slip }
+}
+
+proof fn stays_needed(
+  case: Int,
+  removed: Int,
+  before: Report,
+  after: Report,
+  rules: [Frozen<Rule>],
+) {
+  require 0 <= removed <= case < after.cases.size and removed < before.cases.size
+  require has_same_slips(after, before) and identical(after.cases, before.cases.without(removed))
+  require is_needed(case + 1, before, rules)
+  claim is_needed(case, after, rules)
+
+  prove every at, each in before.caught { after.caught[at].slip == each.slip }
+  prove every at, other in after.cases {
+    identical(other, before.cases[if at < removed { at } else { at + 1 }])
+  }
 }
