@@ -79,10 +79,6 @@ fn places_in(rules: [Frozen<Rule>]) -> List<Place> {
 
   var places = List<Place>()
   for row, rule in rules {
-    invariant every place: Place {
-      places.has(place) == (place.row < row and is_place(place, rules))
-    }
-
     in_row = List.filled_by(rule.conditions.size, condition => Place { row, condition })
     prove every place: Place {
       if place.row == row and is_place(place, rules) { in_row[place.condition] == place }
@@ -101,10 +97,6 @@ fn swaps_among(rows: Size) -> List<Slip> {
 
   var swaps = List<Slip>()
   for later in 0..rows {
-    invariant every slip: Slip {
-      swaps.has(slip) == (slip is :swapped_rows(a, b) and a < b < later)
-    }
-
     with_later = List.filled_by(later, earlier => Slip.swapped_rows(earlier, later))
     prove every slip: Slip {
       if slip is :swapped_rows(a, b) and a < b and b == later { with_later[a] == slip }

@@ -18,11 +18,7 @@ pub fn trim(edit report: Report, rules: [Frozen<Rule>], own_count: Size) {
   // A case that's needed stays needed when others go, so one pass is enough.
   for case in reverse own_count..report.cases.size {
     invariant case <= report.cases.size and has_true_catches(report, rules)
-    invariant has_same_slips(report, old report)
     invariant every done in case..report.cases.size { is_needed(done, report, rules) }
-    invariant own_count <= report.cases.size
-      and report.cases[..own_count] == (old report).cases[..own_count]
-    invariant every each in report.cases { (old report).cases.has(each) }
 
     spec before = report
     if hand_over(edit report, rules, case) {
@@ -47,7 +43,6 @@ fn hand_over(edit report: Report, rules: [Frozen<Rule>], case: Size) -> Bool {
 
   for at in 0..report.caught.size {
     invariant has_true_catches(report, rules) and has_same_slips(report, old report)
-    invariant every done in 0..at { report.caught[done].case != case }
 
     if report.caught[at].case != case { continue }
     comparison = Comparison(rules, report.caught[at].slip)
@@ -103,9 +98,4 @@ proof fn stays_needed(
   require has_same_slips(after, before) and identical(after.cases, before.cases.without(removed))
   require is_needed(case + 1, before, rules)
   claim is_needed(case, after, rules)
-
-  prove every at, each in before.caught { after.caught[at].slip == each.slip }
-  prove every at, other in after.cases {
-    identical(other, before.cases[if at < removed { at } else { at + 1 }])
-  }
 }
