@@ -129,10 +129,23 @@ spec fn Table.agrees_with(self, case: Case) -> Bool {
 // Returns every slip that's tried on this table.
 pub fn Table.slips(self) -> List<Slip> { likely_slips(@rules) }
 
-// Returns the table as it would be with one of its own slips made.
+// Returns the table as it would be with one of its own slips made. A slip from another table may
+// name a row or a condition that this one lacks, which is a panic.
 pub fn Table.with_slip(self, slip: Slip) -> Table {
   Table { field_names: @field_names, inputs: @inputs, rules: slipped(@rules, slip) }
 }
 
 // Puts one of this table's slips into words, as in "row 2: age >= 16 shifted to 17".
-pub fn Table.describe(self, slip: Slip) -> Text { slips.describe(slip, @rules, @field_names) }
+pub fn Table.describe_slip(self, slip: Slip) -> Text { slips.describe(slip, @rules, @field_names) }
+
+// Puts one of this table's cases into words, as in "age = 4, pass = staff -> free".
+pub fn Table.describe_case(self, case: Case) -> Text {
+  require @allows(case.input)
+
+  values = List.filled_by(@field_names.size, field => match case.input[field] {
+    :number(n) => "{@field_names[field]} = {n}"
+    :category(name) => "{@field_names[field]} = {name}"
+  })
+
+  "{values.join(", ")} -> {case.expected else "(no row matches)"}"
+}

@@ -2,7 +2,7 @@ import ruleslips { Case, Field, Report, Row, Table }
 import ./samples { fares, rider }
 
 fn harmless_in_words(table: Table) -> List<Text> {
-  table.generate().harmless.map(slip => table.describe(slip))
+  table.generate().harmless.map(slip => table.describe_slip(slip))
 }
 
 test "the cases stand on both sides of each threshold" {
@@ -63,4 +63,11 @@ test "thresholds at the ends of Int get their cases" {
     Case { input: [:number(highest - 1)], expected: none },
     Case { input: [:number(highest)], expected: "top" },
   ])
+}
+
+test "a case is put into words with its fields' names" {
+  expect fares().describe_case(Case { input: rider(4, "staff"), expected: "free" })
+    == "age = 4, pass = staff -> free"
+  expect fares().describe_case(Case { input: rider(9, "none"), expected: none })
+    == "age = 9, pass = none -> (no row matches)"
 }

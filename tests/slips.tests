@@ -1,7 +1,9 @@
 import ruleslips { Field, Place, Row, Table }
 import ./samples { fare_fields, fares, rider }
 
-fn slips_in_words(table: Table) -> List<Text> { table.slips().map(slip => table.describe(slip)) }
+fn slips_in_words(table: Table) -> List<Text> {
+  table.slips().map(slip => table.describe_slip(slip))
+}
 
 test "every threshold, category, condition, row and pair of rows has its slips" {
   expect slips_in_words(fares()) == [
