@@ -12,3 +12,11 @@
 5. Every generated input lies within the domains that I declared.
 6. Every case expects just what my table gives: the outcome of the first row that matches.
 7. No generated case is spare. Without it, some slip would go uncaught.
+
+## Other rules
+- The same table and own cases always give the same report.
+- Where a generated case could have any of several values, it has the number nearest to zero, or the first category in the field's order.
+- A threshold outside its field's domain is accepted, and so is a row that can never match. Dropping such a row shows up as making no difference.
+- A category that's repeated in a list counts once. Names are compared exactly, so case matters.
+- "No row matches" is an outcome of its own, which differs from every row's.
+- A threshold isn't shifted past either end of Int. That would change nothing, or be the same as dropping the row.
