@@ -79,4 +79,4 @@ These are only tested, mostly against a model that tries every slip on every inp
 - The wording of descriptions and failures.
 
 ## Speed
-The width of a range doesn't matter, but the number of rows does, since every pair is swapped. In test/large.stet, a table of 100 rows takes under half a second, one of 300 takes up to 4 seconds, and one of 1,000 takes up to about 100 seconds and 80 MB. Whether earlier rows hide a slip is as hard a question as satisfiability, and the search never gives up, so a table with many dozens of tangled fields can take far longer.
+The width of a range doesn't matter, but the number of rows does, since every pair is swapped. In test/large.stet, a table of 100 rows takes under half a second, one of 300 takes up to 4 seconds, and one of 1,000 takes up to about 100 seconds and 100 MB. Whether earlier rows hide a slip is as hard a question as satisfiability, and the search never gives up, so a table with many dozens of tangled fields can take far longer.
