@@ -1,39 +1,62 @@
-// Compares the package with a model that tries every slip on every input of a small table. The
-// model is written from the spec, and shares no code with the package.
+// A model that tries every slip on every input of a small table, and compares the package with what
+// it finds. It's written from the spec, and shares no code with the package.
 
-import random
-import ruleslips { Case, Field, Place, Report, Row, Slip, Table, Value }
+import ruleslips { Case, Field, Place, Row, Slip, Table, Value }
 
-type Color = red | green | blue
-type Axis = x | y
+// A field is known by its position, and an Axis is its domain.
+pub type Axis = numbers(Int, Int) | categories(List<Text>)
+pub type Check = floor(Size, Int) | ceiling(Size, Int) | among(Size, List<Text>)
+pub data Line { checks: List<Check>, outcome: Text }
+pub type Point = List<Value>
 
-// The domains are 0 to 4, so a threshold may be just outside one.
-type Limit = Int where -1 <= it <= 5
-type Check = floor(Axis, Int) | ceiling(Axis, Int) | colors(List<Color>)
-data Line { checks: List<Check>, outcome: Text }
-data Point { x: Int, y: Int, color: Color }
+fn Axis.has(self, value: Value) -> Bool {
+  match (self, value) {
+    (:numbers(low, high), :number(n)) => not (n < low or n > high)
+    (:categories(names), :category(name)) => names.has(name)
+    else => false
+  }
+}
 
-fn all_points() -> List<Point> {
-  var points = List<Point>()
-  for x in 0..=4 {
-    for y in 0..=4 { points.append(Color.all.map(color => Point { x, y, color })) }
+// Returns the numbers that are no further than `reach` from n, and are still Ints.
+pub fn around(n: Int, reach: Int) -> List<Int> {
+  List.filled_by(2 * reach + 1, step => step - reach).filter_map(step => n.checked_add(step))
+}
+
+// Returns every value of a small domain. Of a wide one, it returns the ends and what's near each
+// threshold. Any other number passes the same checks as one of those, with or without a slip.
+fn values_to_try(axis: Axis, field: Size, lines: [Line]) -> List<Value> {
+  match axis {
+    :categories(names) => Set.of(names).keys().map(name => Value.category(name))
+    :numbers(low, high) => {
+      var numbers = Set.of([low, high])
+      if high.checked_sub(low) is some(width) and width < 9 { numbers.extend(around(low, width)) }
+      for check in lines.flat_map(line => line.checks) {
+        if check is :floor(at, limit) | :ceiling(at, limit) and at == field {
+          numbers.extend(around(limit, 2))
+        }
+      }
+
+      numbers.keys().map(n => Value.number(n)).filter(value => axis.has(value))
+    }
+  }
+}
+
+pub fn points_to_try(axes: [Axis], lines: [Line]) -> List<Point> {
+  var points: List<Point> = [[]]
+  for field, axis in axes {
+    values = values_to_try(axis, field, lines)
+    points = points.flat_map(point => values.map(value => point + [value]))
   }
 
   points
 }
 
-fn Point.along(self, axis: Axis) -> Int {
-  if axis == :x { @x } else { @y }
-}
-
-fn Point.input(self) -> List<Value> { [:number(@x), :category(@color.name), :number(@y)] }
-
 fn decide(lines: [Line], point: Point) -> Text? {
   for line in lines {
     is_match = line.checks.all(check => match check {
-      :floor(axis, limit) => not (point.along(axis) < limit)
-      :ceiling(axis, limit) => not (point.along(axis) > limit)
-      :colors(colors) => colors.has(point.color)
+      :floor(field, limit) => point[field] is :number(n) and not (n < limit)
+      :ceiling(field, limit) => point[field] is :number(n) and not (n > limit)
+      :among(field, names) => point[field] is :category(name) and names.has(name)
     })
 
     if is_match { return line.outcome }
@@ -49,6 +72,8 @@ fn with_check(lines: [Line], place: Place, check: Check?) -> List<Line> {
   changed
 }
 
+fn neighbors(n: Int) -> List<Int> { around(n, 1).filter(other => other != n) }
+
 // Returns every slip, with the table that it leaves.
 fn mistakes(lines: [Line]) -> Map<Slip, List<Line>> {
   var tables = Map<Slip, List<Line>>()
@@ -63,16 +88,16 @@ fn mistakes(lines: [Line]) -> Map<Slip, List<Line>> {
       place = Place { row, condition }
       tables[:dropped_condition(place)] = with_check(lines, place, none)
       match check {
-        :floor(axis, limit) => for to in [limit - 1, limit + 1] {
-          tables[:shifted_threshold(place, to)] = with_check(lines, place, :floor(axis, to))
+        :floor(field, limit) => for to in neighbors(limit) {
+          tables[:shifted_threshold(place, to)] = with_check(lines, place, :floor(field, to))
         }
-        :ceiling(axis, limit) => for to in [limit - 1, limit + 1] {
-          tables[:shifted_threshold(place, to)] = with_check(lines, place, :ceiling(axis, to))
+        :ceiling(field, limit) => for to in neighbors(limit) {
+          tables[:shifted_threshold(place, to)] = with_check(lines, place, :ceiling(field, to))
         }
-        :colors(colors) => for color in colors {
-          rest = colors.filter(other => other != color)
+        :among(field, names) => for name in names {
+          rest = names.filter(other => other != name)
           if rest.is_empty() { continue }
-          tables[:dropped_category(place, color.name)] = with_check(lines, place, :colors(rest))
+          tables[:dropped_category(place, name)] = with_check(lines, place, :among(field, rest))
         }
       }
     }
@@ -81,20 +106,19 @@ fn mistakes(lines: [Line]) -> Map<Slip, List<Line>> {
   tables
 }
 
-fn real_table(lines: [Line]) -> Table {
-  fields = [
-    Field.numbers("x", 0, 4),
-    Field.categories("color", ["red", "green", "blue"]),
-    Field.numbers("y", 0, 4),
-  ]
+fn real_table(axes: [Axis], lines: [Line]) -> Table {
+  fields = List.filled_by(axes.size, field => match axes[field] {
+    :numbers(low, high) => Field.numbers("field {field}", low, high)
+    :categories(names) => Field.categories("field {field}", names)
+  })
 
   Table.new(fields, lines.map(line => {
     var row = Row(line.outcome)
     for check in line.checks {
       row = match check {
-        :floor(axis, limit) => row.at_least(axis.name, limit)
-        :ceiling(axis, limit) => row.at_most(axis.name, limit)
-        :colors(colors) => row.one_of("color", colors.map(color => "{color.name}"))
+        :floor(field, limit) => row.at_least("field {field}", limit)
+        :ceiling(field, limit) => row.at_most("field {field}", limit)
+        :among(field, names) => row.one_of("field {field}", names)
       }
     }
 
@@ -102,18 +126,17 @@ fn real_table(lines: [Line]) -> Table {
   }))
 }
 
-fn expect_rules_hold(lines: [Line], own_points: [Point]) {
-  own = own_points.map(point => Case { input: point.input(), expected: decide(lines, point) })
-  report = real_table(lines).generate(own)
+pub fn expect_rules_hold(axes: [Axis], lines: [Line], own_points: [Point]) {
+  own = own_points.map(point => Case { input: point, expected: decide(lines, point) })
+  report = real_table(axes, lines).generate(own)
   expect report.cases[..own.size] == own
 
-  everywhere = all_points()
-  points = report.cases.map(case => {
-    everywhere.first_where(point => point.input() == case.input)
-      else panic("a case is outside the domains")
-  })
-
-  for at, case in report.cases { expect case.expected == decide(lines, points[at]) }
+  points = report.cases.map(case => case.input)
+  for case in report.cases {
+    expect case.input.size == axes.size
+    for field, axis in axes { expect axis.has(case.input[field]) }
+    expect case.expected == decide(lines, case.input)
+  }
 
   wrong = mistakes(lines)
   listed = report.caught.map(each => each.slip) + report.harmless
@@ -125,47 +148,12 @@ fn expect_rules_hold(lines: [Line], own_points: [Point]) {
       == own_points.any(point => decide(wrong[each.slip], point) != decide(lines, point))
   }
 
-  for slip in report.harmless {
-    expect everywhere.all(point => decide(wrong[slip], point) == decide(lines, point))
+  for point in points_to_try(axes, lines) {
+    expected = decide(lines, point)
+    expect report.harmless.all(slip => decide(wrong[slip], point) == expected)
   }
 
   catchers =
     wrong.map((_, other) => points.filter(point => decide(other, point) != decide(lines, point)))
   for point in points[own.size..] { expect catchers.has([point]) }
-}
-
-type DrawnCheck = floor(Axis, Limit) | ceiling(Axis, Limit) | colors(List<Color>)
-data DrawnLine { checks: [DrawnCheck?; 3], outcome: Color }
-
-test "the rules hold for any small table" (drawn: [DrawnLine?; 6], own: [u8?; 3]) {
-  lines = drawn.filter_map(line => line).map(line => Line {
-    outcome: line.outcome.name,
-    checks: line.checks.filter_map(check => match try check {
-      :floor(axis, limit) => Check.floor(axis, limit)
-      :ceiling(axis, limit) => Check.ceiling(axis, limit)
-      :colors(colors) => Check.colors(colors)
-    }),
-  })
-
-  expect_rules_hold(lines, own.filter_map(pick => all_points()[Int(try pick) % 75]))
-}
-
-// Generated rows often match everything or nothing. These are narrow, so many of them matter.
-fn narrow_line(edit rng: random.Rng) -> Line {
-  checks = List.filled_by(2 + rng.below(3), _ => {
-    axis = Axis.all[rng.below(2)]
-    match rng.below(3) {
-      0 => Check.floor(axis, 1 + rng.below(4))
-      1 => Check.ceiling(axis, rng.below(4))
-      else => Check.colors([Color.all[rng.below(3)], Color.all[rng.below(3)]])
-    }
-  })
-
-  Line { checks, outcome: "outcome {rng.below(3)}" }
-}
-
-test "the rules hold for a table of overlapping rows" (seed: u32) {
-  var rng = random.new(seed)
-  lines = List.filled_by(2 + rng.below(9), _ => narrow_line(edit rng))
-  expect_rules_hold(lines, List.filled_by(rng.below(4), _ => all_points()[rng.below(75)]))
 }
