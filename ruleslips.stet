@@ -46,6 +46,15 @@ pub fn Table.new(fields: [Field], rows: [Row]) -> Table fails TableProblem {
     }
   }
 
+  // The table gives what its rows say.
+  claim if succeeds {
+    every values: List<Value> {
+      if result.allows(values) {
+        result.outcome(values) == written.first_outcome(rows, written.NamedInput { fields, values })
+      }
+    }
+  }
+
   claim if succeeds {
     result.rules.size == rows.size
       and every at, row in rows { written.is_rule_for(result.rules[at], row, fields) }

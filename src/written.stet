@@ -10,11 +10,21 @@ type Values = numbers(Int, Int) | categories(List<Text>)
 
 // A field that holds an integer from low to high, inclusive.
 pub fn Field.numbers(name: Str, low: Int, high: Int) -> Field {
+  claim result.name == name
+  claim every value: Value {
+    result.allows(value) == (value is :number(n) and low <= n <= high)
+  }
+
   Field { name, values: :numbers(low, high) }
 }
 
 // A field that holds one of the given names.
 pub fn Field.categories(name: Str, names: [Text]) -> Field {
+  claim result.name == name
+  claim every value: Value {
+    result.allows(value) == (value is :category(one) and names.has(one))
+  }
+
   Field { name, values: :categories(names) }
 }
 
@@ -24,24 +34,85 @@ pub type Row { outcome: Text, conditions: List<NamedCondition> }
 type NamedCondition { field: Text, test: Test }
 
 // A row with no conditions yet, which matches every input.
-pub fn Row.new(outcome: Str) -> Row { Row { outcome, conditions: [] } }
+pub fn Row.new(outcome: Str) -> Row {
+  claim result.outcome == outcome and result.conditions.is_empty()
+  claim every input: NamedInput { result.matches(input) }
 
-pub fn Row.at_least(take self, field: Str, low: Int) -> Row { @plus(field, :at_least(low)) }
+  Row { outcome, conditions: [] }
+}
 
-pub fn Row.at_most(take self, field: Str, high: Int) -> Row { @plus(field, :at_most(high)) }
+pub fn Row.at_least(take self, field: Str, low: Int) -> Row {
+  claim result.extends(old self, field, 1)
+  claim every input: NamedInput {
+    result.matches(input)
+      == ((old self).matches(input) and input.value(field) is some(:number(n)) and low <= n)
+  }
+
+  @plus(field, :at_least(low))
+}
+
+pub fn Row.at_most(take self, field: Str, high: Int) -> Row {
+  claim result.extends(old self, field, 1)
+  claim every input: NamedInput {
+    result.matches(input)
+      == ((old self).matches(input) and input.value(field) is some(:number(n)) and n <= high)
+  }
+
+  @plus(field, :at_most(high))
+}
 
 // Adds two conditions, since each end can slip by itself. Both ends are inclusive.
 pub fn Row.between(take self, field: Str, low: Int, high: Int) -> Row {
+  claim result.extends(old self, field, 2)
+  claim every input: NamedInput {
+    result.matches(input)
+      == ((old self).matches(input) and input.value(field) is some(:number(n)) and low <= n <= high)
+  }
+
   @at_least(field, low).at_most(field, high)
 }
 
 pub fn Row.one_of(take self, field: Str, names: [Text]) -> Row {
+  claim result.extends(old self, field, 1)
+  claim every input: NamedInput {
+    result.matches(input)
+      == ((old self).matches(input)
+        and input.value(field) is some(:category(one))
+        and names.has(one))
+  }
+
   @plus(field, :one_of(Set.of(names)))
 }
 
 fn Row.plus(take self, field: Str, take test: Test) -> Row {
   @conditions.push(NamedCondition { field, test })
   self
+}
+
+// An input as a row sees it, with the fields that give its values their names.
+pub spec data NamedInput { fields: [Field], values: [Value] }
+
+spec fn NamedInput.value(self, name: Str) -> Value? {
+  @values.get(try @fields.find_where(field => field.name == name))
+}
+
+spec fn Row.matches(self, input: NamedInput) -> Bool {
+  every condition in @conditions {
+    input.value(condition.field) is some(value) and condition.test.passes(value)
+  }
+}
+
+// Whether a row is `before` with `count` more conditions, all on one field.
+spec fn Row.extends(self, before: Row, field: Str, count: Int) -> Bool {
+  @outcome == before.outcome
+    and @conditions.size == before.conditions.size + count
+    and identical(@conditions[..before.conditions.size], before.conditions)
+    and every at in before.conditions.size..@conditions.size { @conditions[at].field == field }
+}
+
+// The outcome of the first row that matches, or none if no row does.
+pub spec fn first_outcome(rows: [Row], input: NamedInput) -> Text? {
+  rows[try rows.find_where(row => row.matches(input))].outcome
 }
 
 // Why a table was refused. A row is given by its position, from 0.
