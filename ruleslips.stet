@@ -39,6 +39,11 @@ CaseProblem is Shown {
 pub type Table { field_names: List<Text>, inputs: Region, rules: List<Frozen<Rule>> }
 
 pub fn Table.new(fields: [Field], rows: [Row]) -> Table fails TableProblem {
+  // A table is refused only if something is wrong with it, and the refusal says what and where.
+  claim succeeds == (written.are_valid_fields(fields) and every row in rows { row.suits(fields) })
+  claim if fails problem { problem.is_in(fields, rows) }
+
+  // Its inputs are the ones that its fields allow.
   claim if succeeds {
     every input: List<Value> {
       result.allows(input)
@@ -84,6 +89,12 @@ pub fn Table.generate(self, own: [Case] = []) -> Report fails CaseProblem {
   // The user's cases are kept, and are only refused if one of them is wrong.
   claim fails == own.any(case => not @agrees_with(case))
   claim if succeeds { own.is_prefix_of(result.cases) }
+
+  // A refusal names the first case that's wrong, and what's wrong with it.
+  claim if fails :outside_domains(at) | :wrong_outcome(at) {
+    own.find_where(case => not @agrees_with(case)) == at
+      and (fails :wrong_outcome(_)) == @allows(own[at].input)
+  }
 
   // Every case is within the domains, and expects what the table gives.
   claim if succeeds { result.cases.all(case => @agrees_with(case)) }

@@ -135,7 +135,80 @@ TableProblem is Shown {
   }
 }
 
+// Whether no two fields share a name, and each has a value.
+pub spec fn are_valid_fields(fields: [Field]) -> Bool {
+  fields.all_distinct(field => field.name) and every field in fields { field.has_values() }
+}
+
+spec fn Field.has_values(self) -> Bool {
+  match @values {
+    :numbers(low, high) => low <= high
+    :categories(names) => names.size > 0
+  }
+}
+
+// Whether each condition is on a declared field, is of its kind, and lists only its categories.
+pub spec fn Row.suits(self, fields: [Field]) -> Bool {
+  every condition in @conditions { condition.suits(fields) }
+}
+
+spec fn NamedCondition.suits(self, fields: [Field]) -> Bool {
+  field_named(@field, fields) is some(field)
+    and field.is_kind_for(@test)
+    and if @test is :one_of(names) {
+      every name in names { field.allows(:category(name)) }
+    }
+}
+
+spec fn field_named(name: Str, fields: [Field]) -> Field? {
+  fields[try fields.find_where(field => field.name == name)]
+}
+
+spec fn Field.is_kind_for(self, test: Test) -> Bool {
+  (@values is :categories(_)) == (test is :one_of(_))
+}
+
+// Whether the table has this problem, in the place that it names.
+pub spec fn TableProblem.is_in(self, fields: [Field], rows: [Row]) -> Bool {
+  match self {
+    :repeated_field(_) | :empty_domain(_) => @is_in_fields(fields)
+    :unknown_field(row, _) | :wrong_kind(row, _) | :unknown_category(row, _) => row < rows.size
+      and any condition in rows[row].conditions { @is_in_condition(condition, fields, row) }
+  }
+}
+
+spec fn TableProblem.is_in_fields(self, fields: [Field]) -> Bool {
+  match self {
+    :repeated_field(name) => any at, field in fields {
+      field.name == name and any other in fields[..at] { other.name == name }
+    }
+    :empty_domain(name) => any field in fields { field.name == name and not field.has_values() }
+    else => false
+  }
+}
+
+spec fn TableProblem.is_in_condition(
+  self,
+  condition: NamedCondition,
+  fields: [Field],
+  row: Int,
+) -> Bool {
+  field = field_named(condition.field, fields)
+    else return self is :unknown_field(at, name) and at == row and name == condition.field
+
+  if not field.is_kind_for(condition.test) {
+    return self is :wrong_kind(at, name) and at == row and name == condition.field
+  }
+
+  self is :unknown_category(at, name)
+    and at == row
+    and condition.test.passes(:category(name))
+    and not field.allows(:category(name))
+}
+
 pub fn domains_of(fields: [Field]) -> List<Domain> {
+  claim succeeds == are_valid_fields(fields)
+  claim if fails problem { problem.is_in_fields(fields) }
   claim if succeeds { result.size == fields.size }
   claim if succeeds {
     every at, field in fields {
@@ -143,12 +216,12 @@ pub fn domains_of(fields: [Field]) -> List<Domain> {
     }
   }
 
-  claim if succeeds {
-    every at, field in fields { fields[..at].all(other => other.name != field.name) }
-  }
-
   var names = Set<Text>()
-  for field in fields {
+  for at, field in fields {
+    invariant every name: Text {
+      names.has(name) == any other in fields[..at] { other.name == name }
+    }
+
     if not names.add(field.name) { fail TableProblem.repeated_field(field.name) }
   }
 
@@ -170,6 +243,8 @@ fn Field.domain(self) -> Domain? {
 }
 
 pub fn rules_of(rows: [Row], fields: [Field]) -> List<Frozen<Rule>> {
+  claim succeeds == every row in rows { row.suits(fields) }
+  claim if fails problem { problem.is_in(fields, rows) }
   claim if succeeds {
     result.size == rows.size and every at, row in rows { is_rule_for(result[at], row, fields) }
   }
@@ -195,6 +270,9 @@ pub spec fn is_rule_for(rule: Rule, row: Row, fields: [Field]) -> Bool {
 
 // A test that doesn't suit its field is refused, since it's a typo that would never hold.
 fn resolve(condition: NamedCondition, fields: [Field], row: Size) -> Condition {
+  claim succeeds == condition.suits(fields)
+  claim if fails problem { problem.is_in_condition(condition, fields, row) }
+
   field = fields.find_where(each => each.name == condition.field)
     else fail TableProblem.unknown_field(row, condition.field)
 

@@ -33,7 +33,16 @@ test "an own case outside the domains is refused" {
   expect fares().generate([Case { input, expected: "full" }]) fails :outside_domains(0)
 }
 
+test "of several wrong cases, the first is named" {
+  (right, wrong, outside) =
+    (case(4, "none", "free"), case(5, "none", "free"), case(-1, "none", "x"))
+  expect fares().generate([right, wrong, outside]) fails :wrong_outcome(1)
+  expect fares().generate([right, outside, wrong]) fails :outside_domains(1)
+}
+
 test "a refusal counts the cases from 1" {
+  expect "{ruleslips.CaseProblem.outside_domains(1)}"
+    == "case 2 doesn't have one value from each field's domain"
   expect "{ruleslips.CaseProblem.wrong_outcome(0)}"
     == "case 1 expects an outcome that the table doesn't give"
 }

@@ -1,4 +1,4 @@
-import ruleslips { Field, Row, Table }
+import ruleslips { Field, Row, Table, TableProblem }
 import ./samples { fare_fields, fares, rider }
 
 test "the first row that matches decides, and a range includes its ends" {
@@ -29,6 +29,11 @@ test "a field that's repeated or has no values is refused" {
   expect Table.new([age, age], []) fails :repeated_field("age")
   expect Table.new([Field.numbers("age", 1, 0)], []) fails :empty_domain("age")
   expect Table.new([Field.categories("pass", [])], []) fails :empty_domain("pass")
+}
+
+test "a refusal names the field" {
+  expect "{TableProblem.repeated_field("age")}" == "the field age is declared twice"
+  expect "{TableProblem.empty_domain("age")}" == "the field age has no values"
 }
 
 fn refusal(row: Row) -> Text {
