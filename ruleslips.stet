@@ -99,11 +99,9 @@ pub fn Table.generate(self, own: [Case] = []) -> Report fails CaseProblem {
   // Every case is within the domains, and expects what the table gives.
   claim if succeeds { result.cases.all(case => @agrees_with(case)) }
 
-  // Every slip is listed, and what's said of it is true.
+  // Each of the table's slips is listed once, no other is, and what's said of it is true.
   claim if succeeds {
-    every slip in @slips() {
-      result.harmless.has(slip) or result.caught.any(each => each.slip == slip)
-    }
+    reports.lists_each_once(result.caught, result.harmless, @slips())
   }
 
   claim if succeeds {
@@ -147,11 +145,19 @@ spec fn Table.agrees_with(self, case: Case) -> Bool {
 }
 
 // Returns every slip that's tried on this table.
-pub fn Table.slips(self) -> List<Slip> { likely_slips(@rules) }
+pub fn Table.slips(self) -> List<Slip> {
+  claim every slip: Slip { result.has(slip) == slips.is_likely(slip, @rules) }
+  claim result.all_distinct(slip => slip)
+
+  likely_slips(@rules)
+}
 
 // Returns the table as it would be with one of its own slips made. A slip from another table may
 // name a row or a condition that this one lacks, which is a panic.
 pub fn Table.with_slip(self, slip: Slip) -> Table {
+  claim slips.is_slipped(result.rules, @rules, slip)
+  claim every input: List<Value> { result.allows(input) == @allows(input) }
+
   Table { field_names: @field_names, inputs: @inputs, rules: slipped(@rules, slip) }
 }
 

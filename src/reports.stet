@@ -16,6 +16,15 @@ pub data Report {
   harmless: List<Slip>,  // No input within the domains tells these from the table itself.
 }
 
+// Whether two lists between them hold each of `slips` once, and nothing else.
+pub spec fn lists_each_once(caught: [Catch], harmless: [Slip], slips: [Slip]) -> Bool {
+  caught.all_distinct(each => each.slip)
+    and harmless.all_distinct(slip => slip)
+    and every each in caught { slips.has(each.slip) and not harmless.has(each.slip) }
+    and every slip in harmless { slips.has(slip) }
+    and every slip in slips { harmless.has(slip) or caught.any(each => each.slip == slip) }
+}
+
 // Whether each catch names a case whose outcome its slip really changes.
 pub spec fn has_true_catches(report: Report, rules: [Frozen<Rule>]) -> Bool {
   every each in report.caught {

@@ -26,9 +26,10 @@ pub fn Slip.first_row(self) -> Size {
 // often catch the rest.
 pub fn likely_slips(rules: [Frozen<Rule>]) -> List<Slip> {
   claim every slip: Slip { result.has(slip) == is_likely(slip, rules) }
+  claim result.all_distinct(slip => slip)
 
   places = places_in(rules)
-  misses = places.flat_map(place => near_misses(place, test_at(rules, place)))
+  misses = near_misses_at(places, rules)
   dropped_conditions = places.map(place => Slip.dropped_condition(place))
   dropped_rows = List.filled_by(rules.size, row => Slip.dropped_row(row))
   prove every slip: Slip {
@@ -38,13 +39,6 @@ pub fn likely_slips(rules: [Frozen<Rule>]) -> List<Slip> {
   prove every slip: Slip {
     if slip is :dropped_condition(place) and is_place(place, rules) {
       places.has(place) and dropped_conditions.has(slip)
-    }
-  }
-
-  prove every slip: Slip {
-    if slip is :shifted_threshold(place, _) | :dropped_category(place, _)
-        and is_likely(slip, rules) {
-      places.has(place) and near_misses(place, test_at(rules, place)).has(slip) and misses.has(slip)
     }
   }
 
@@ -76,6 +70,7 @@ spec fn is_place(place: Place, rules: [Frozen<Rule>]) -> Bool {
 
 fn places_in(rules: [Frozen<Rule>]) -> List<Place> {
   claim every place: Place { result.has(place) == is_place(place, rules) }
+  claim result.all_distinct(place => place)
 
   var places = List<Place>()
   for row, rule in rules {
@@ -95,6 +90,8 @@ fn swaps_among(rows: Size) -> List<Slip> {
     result.has(slip) == (slip is :swapped_rows(a, b) and a < b < rows)
   }
 
+  claim result.all_distinct(slip => slip)
+
   var swaps = List<Slip>()
   for later in 0..rows {
     with_later = List.filled_by(later, earlier => Slip.swapped_rows(earlier, later))
@@ -112,9 +109,36 @@ fn test_at(rules: [Frozen<Rule>], place: Place) -> read Test {
   rules[place.row].conditions[place.condition].test
 }
 
+fn near_misses_at(places: [Place], rules: [Frozen<Rule>]) -> List<Slip> {
+  proved require every place in places { is_place(place, rules) }
+  proved require places.all_distinct(place => place)
+  claim every slip: Slip { result.has(slip) == is_near_miss_at(slip, places, rules) }
+  claim result.all_distinct(slip => slip)
+
+  var slips = List<Slip>()
+  for at, place in places {
+    invariant every slip: Slip {
+      slips.has(slip) == is_near_miss_at(slip, places[..at], rules)
+    }
+
+    invariant slips.all_distinct(slip => slip)
+
+    slips.append(near_misses(place, test_at(rules, place)))
+  }
+
+  slips
+}
+
+spec fn is_near_miss_at(slip: Slip, places: [Place], rules: [Frozen<Rule>]) -> Bool {
+  slip is :shifted_threshold(place, _) | :dropped_category(place, _)
+    and places.has(place)
+    and is_likely(slip, rules)
+}
+
 // Returns the slips that change what one test says about just one value.
 fn near_misses(place: Place, test: Test) -> List<Slip> {
   claim every slip: Slip { result.has(slip) == is_near_miss(slip, place, test) }
+  claim result.all_distinct(slip => slip)
 
   var slips = List<Slip>()
   match test {
