@@ -119,6 +119,14 @@ pub fn Table.generate(self, own: [Case] = []) -> Report fails CaseProblem {
     }
   }
 
+  // A slip is credited to one of the user's own cases exactly when one of those catches it.
+  claim if succeeds {
+    every each in result.caught {
+      (each.case < own.size)
+        == any case in own { @with_slip(each.slip).outcome(case.input) != case.expected }
+    }
+  }
+
   // Each generated case is the only one that catches some slip.
   claim if succeeds {
     every needed in own.size..result.cases.size {

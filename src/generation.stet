@@ -4,7 +4,7 @@
 // later slip narrows a draft if it can, so one case often serves many.
 
 import ./regions { Region }
-import ./reports { Case, Catch, Report, has_true_catches, lists_each_once }
+import ./reports { Case, Catch, Report, credits_own_first, has_true_catches, lists_each_once }
 import ./rules { Rule, Value, outcome_of }
 import ./search { Comparison, catches, differ, is_harmless }
 import ./slips { Slip, likely_slips }
@@ -23,6 +23,7 @@ pub fn catch_slips(rules: [Frozen<Rule>], inputs: Region, own: [Case]) -> Report
   claim has_true_catches(result, rules)
   claim every slip in result.harmless { is_harmless(slip, rules, inputs) }
   claim lists_each_once(result.caught, result.harmless, likely_slips(rules))
+  claim credits_own_first(result.caught, own, rules)
   claim own.size <= result.cases.size and every at, case in own { result.cases[at] == case }
   claim every at in own.size..result.cases.size {
     inputs.has(result.cases[at].input)
@@ -33,6 +34,7 @@ pub fn catch_slips(rules: [Frozen<Rule>], inputs: Region, own: [Case]) -> Report
   likely = likely_slips(rules)
   for at, slip in likely {
     invariant lists_each_once(caught, harmless, likely[..at])
+    invariant credits_own_first(caught, own, rules)
     invariant every each in harmless { is_harmless(each, rules, inputs) }
     invariant every draft in drafts { is_within(draft.region, inputs) }
     invariant every each in caught {

@@ -25,6 +25,13 @@ pub spec fn lists_each_once(caught: [Catch], harmless: [Slip], slips: [Slip]) ->
     and every slip in slips { harmless.has(slip) or caught.any(each => each.slip == slip) }
 }
 
+// Whether a slip that one of the user's own cases catches is credited to one of those.
+pub spec fn credits_own_first(caught: [Catch], own: [Case], rules: [Frozen<Rule>]) -> Bool {
+  every each in caught {
+    each.case < own.size or every case in own { not catches(case.input, rules, each.slip) }
+  }
+}
+
 // Whether each catch names a case whose outcome its slip really changes.
 pub spec fn has_true_catches(report: Report, rules: [Frozen<Rule>]) -> Bool {
   every each in report.caught {

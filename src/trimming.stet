@@ -9,7 +9,7 @@ import ./search { Comparison, catches }
 pub fn trim(edit report: Report, rules: [Frozen<Rule>], own_count: Size) {
   proved require own_count <= report.cases.size and has_true_catches(report, rules)
   claim has_true_catches(report, rules)
-  claim has_same_slips(report, old report)
+  claim has_same_slips(report, old report) and keeps_credits(report, old report, own_count)
   claim own_count <= report.cases.size
     and report.cases[..own_count] == (old report).cases[..own_count]
   claim every case in report.cases { (old report).cases.has(case) }
@@ -18,6 +18,7 @@ pub fn trim(edit report: Report, rules: [Frozen<Rule>], own_count: Size) {
   // A case that's needed stays needed when others go, so one pass is enough.
   for case in reverse own_count..report.cases.size {
     invariant case <= report.cases.size and has_true_catches(report, rules)
+    invariant has_same_slips(report, old report) and keeps_credits(report, old report, own_count)
     invariant every done in case..report.cases.size { is_needed(done, report, rules) }
 
     spec before = report
@@ -35,7 +36,7 @@ pub fn trim(edit report: Report, rules: [Frozen<Rule>], own_count: Size) {
 fn hand_over(edit report: Report, rules: [Frozen<Rule>], case: Size) -> Bool {
   proved require has_true_catches(report, rules)
   claim has_true_catches(report, rules) and has_same_slips(report, old report)
-  claim identical(report.cases, (old report).cases)
+  claim identical(report.cases, (old report).cases) and keeps_credits(report, old report, case)
   claim result or is_needed(case, report, rules)
   claim if result {
     every each in report.caught { each.case != case }
@@ -43,6 +44,7 @@ fn hand_over(edit report: Report, rules: [Frozen<Rule>], case: Size) -> Bool {
 
   for at in 0..report.caught.size {
     invariant has_true_catches(report, rules) and has_same_slips(report, old report)
+    invariant keeps_credits(report, old report, case)
 
     if report.caught[at].case != case { continue }
     comparison = Comparison(rules, report.caught[at].slip)
@@ -85,6 +87,12 @@ pub spec fn has_same_slips(report: Report, other: Report) -> Bool {
   identical(report.harmless, other.harmless)
     and report.caught.size == other.caught.size
     and every at, each in report.caught { each.slip == other.caught[at].slip }
+}
+
+// Whether each catch that was credited to one of the first `count` cases still is.
+spec fn keeps_credits(report: Report, before: Report, count: Int) -> Bool {
+  report.caught.size == before.caught.size
+    and every at, was in before.caught { was.case >= count or report.caught[at].case == was.case }
 }
 
 proof fn stays_needed(
