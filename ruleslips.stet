@@ -5,8 +5,8 @@ pub module
 import ./src/generation { catch_slips }
 import ./src/regions { Region }
 import ./src/reports
-import ./src/rules { Rule, outcome_of }
-import ./src/slips { likely_slips, slipped }
+import ./src/rules { Rule, fit, outcome_of }
+import ./src/slips { can_make, likely_slips, slipped }
 import ./src/trimming { trim }
 import ./src/written
 
@@ -37,8 +37,12 @@ CaseProblem is Shown {
 
 // Rows that have been checked against their fields.
 pub type Table { field_names: List<Text>, inputs: Region, rules: List<Frozen<Rule>> }
+  claim @field_names.size == @inputs.domains.size and fit(@rules, @inputs.domains.size)
 
 pub fn Table.new(fields: [Field], rows: [Row]) -> Table fails TableProblem {
+  claim never panics
+  claim terminates
+
   // A table is refused only if something is wrong with it, and the refusal says what and where.
   claim succeeds == (written.are_valid_fields(fields) and every row in rows { row.suits(fields) })
   claim if fails problem { problem.is_in(fields, rows) }
@@ -86,6 +90,10 @@ pub fn Table.outcome(self, input: [Value]) -> Text? {
 // Returns cases that catch every likely slip that can be caught, and lists the slips that can't.
 // The cases begin with `own`, and others are added only for the slips that those miss.
 pub fn Table.generate(self, own: [Case] = []) -> Report fails CaseProblem {
+  // The search recurses, at most once for each row.
+  claim never panics except ["deep recursion"]
+  claim terminates
+
   // The user's cases are kept, and are only refused if one of them is wrong.
   claim fails == own.any(case => not @agrees_with(case))
   claim if succeeds { own.is_prefix_of(result.cases) }
@@ -163,6 +171,7 @@ pub fn Table.slips(self) -> List<Slip> {
 // Returns the table as it would be with one of its own slips made. A slip from another table may
 // name a row or a condition that this one lacks, which is a panic.
 pub fn Table.with_slip(self, slip: Slip) -> Table {
+  require can_make(slip, @rules)
   claim slips.is_slipped(result.rules, @rules, slip)
   claim every input: List<Value> { result.allows(input) == @allows(input) }
 

@@ -5,7 +5,7 @@
 
 import ./regions { Region }
 import ./reports { Case, Catch, Report, credits_own_first, has_true_catches, lists_each_once }
-import ./rules { Rule, Value, outcome_of }
+import ./rules { Rule, Value, fit, outcome_of }
 import ./search { Comparison, catches, differ, is_harmless }
 import ./slips { Slip, likely_slips }
 
@@ -20,6 +20,7 @@ fn Draft.new(take region: Region, rules: [Frozen<Rule>]) -> Draft {
 
 // The report's cases begin with `own`, and a slip that one of those catches gets no other.
 pub fn catch_slips(rules: [Frozen<Rule>], inputs: Region, own: [Case]) -> Report {
+  proved require fit(rules, inputs.domains.size)
   claim has_true_catches(result, rules)
   claim every slip in result.harmless { is_harmless(slip, rules, inputs) }
   claim lists_each_once(result.caught, result.harmless, likely_slips(rules))
@@ -69,6 +70,7 @@ pub fn catch_slips(rules: [Frozen<Rule>], inputs: Region, own: [Case]) -> Report
 
 // Narrows a draft so that it catches the slip too, or else adds `fresh`. Returns its position.
 fn draft_for(edit drafts: List<Draft>, comparison: Comparison, take fresh: Region) -> Size {
+  proved require comparison.fits(fresh) and every draft in drafts { comparison.fits(draft.region) }
   proved require every input: List<Value> {
     if fresh.has(input) { differ(comparison.right, comparison.wrong, input) }
   }
@@ -98,7 +100,7 @@ fn draft_for(edit drafts: List<Draft>, comparison: Comparison, take fresh: Regio
 }
 
 spec fn is_within(part: Region, whole: Region) -> Bool {
-  every input: List<Value> {
+  part.domains.size == whole.domains.size and every input: List<Value> {
     if part.has(input) { whole.has(input) }
   }
 }

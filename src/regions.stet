@@ -1,7 +1,7 @@
 // A set of inputs, in which each field ranges over a domain of its own.
 
 import ./domains { Domain }
-import ./rules { Condition, Rule, Value, any_matches }
+import ./rules { Condition, Rule, Value, any_matches, fit }
 
 pub data Region { domains: List<Domain> }
 
@@ -21,6 +21,8 @@ pub fn Region.sample(self) -> List<Value> {
 
 // Returns the inputs that match the rule, if there are any.
 pub fn Region.matching(self, rule: Rule) -> Region? {
+  proved require rule.fits(@domains.size)
+  claim if result is some(part) { part.domains.size == @domains.size }
   claim every input: List<Value> {
     is_in(result, input) == (@has(input) and rule.matches(input))
   }
@@ -42,6 +44,7 @@ pub fn Region.matching(self, rule: Rule) -> Region? {
 // A quick test that rules most rules out. It may be true of a rule whose conditions contradict each
 // other.
 pub fn Region.may_match(self, rule: Rule) -> Bool {
+  proved require rule.fits(@domains.size)
   claim every input: List<Value> {
     if @has(input) and rule.matches(input) { result }
   }
@@ -50,6 +53,7 @@ pub fn Region.may_match(self, rule: Rule) -> Bool {
 }
 
 pub fn Region.must_match(self, rule: Rule) -> Bool {
+  proved require rule.fits(@domains.size)
   claim every input: List<Value> {
     if result and @has(input) { rule.matches(input) }
   }
@@ -62,6 +66,8 @@ pub fn Region.must_match(self, rule: Rule) -> Bool {
 // This is as hard as satisfiability, and it's searched in the same way. An input has to fail some
 // condition of each rule, so the rule that leaves the fewest to choose from is taken first.
 pub fn Region.avoiding(self, rules: [Frozen<Rule>]) -> Region? {
+  proved require fit(rules, @domains.size)
+  claim if result is some(part) { part.domains.size == @domains.size }
   claim every input: List<Value> {
     if is_in(result, input) { @has(input) and not any_matches(rules, input) }
   }
@@ -74,8 +80,16 @@ pub fn Region.avoiding(self, rules: [Frozen<Rule>]) -> Region? {
   decreases rules.size
 
   var others = rules.filter(rule => @may_match(rule))
+  prove every input: List<Value> {
+    if @has(input) { any_matches(others, input) == any_matches(rules, input) }
+  }
+
   if others.is_empty() { return self }
+  spec candidates = others
   tightest = others.remove(@find_tightest(others))
+  prove every input: List<Value> {
+    any_matches(candidates, input) == (tightest.matches(input) or any_matches(others, input))
+  }
 
   var unsearched = self
   for at, condition in tightest.conditions {
@@ -87,6 +101,8 @@ pub fn Region.avoiding(self, rules: [Frozen<Rule>]) -> Region? {
     invariant every input: List<Value> {
       if @has(input) { unsearched.has(input) or any_matches(others, input) }
     }
+
+    invariant unsearched.domains.size == @domains.size
 
     if unsearched.failing(condition) is some(part) {
       // allow(deep-input): each level takes one rule out, so it's no deeper than the table is long.
@@ -101,6 +117,9 @@ pub fn Region.avoiding(self, rules: [Frozen<Rule>]) -> Region? {
 // Of rules that are equally tight, this picks the last. Later rows tend to be broader, as tiers
 // are, so getting clear of one often gets clear of those above it too.
 fn Region.find_tightest(self, rules: [Frozen<Rule>]) -> Size {
+  proved require rules.size > 0 and fit(rules, @domains.size)
+  claim result < rules.size
+
   var tightest = 0, fewest = Int.max_value()
   for at, rule in rules {
     ways_out = @count_ways_out(rule)
@@ -111,10 +130,14 @@ fn Region.find_tightest(self, rules: [Frozen<Rule>]) -> Size {
 }
 
 fn Region.count_ways_out(self, rule: Rule) -> Int {
+  proved require rule.fits(@domains.size)
+
   rule.conditions.count(condition => not @domains[condition.field].must_pass(condition.test))
 }
 
 fn Region.passing(take self, condition: Condition) -> Region? {
+  proved require condition.field < @domains.size
+  claim if result is some(part) { part.domains.size == (old self).domains.size }
   claim every input: List<Value> {
     is_in(result, input) == ((old self).has(input) and condition.holds(input))
   }
@@ -124,6 +147,8 @@ fn Region.passing(take self, condition: Condition) -> Region? {
 }
 
 fn Region.failing(self, condition: Condition) -> Region? {
+  proved require condition.field < @domains.size
+  claim if result is some(part) { part.domains.size == @domains.size }
   claim every input: List<Value> {
     is_in(result, input) == (@has(input) and not condition.holds(input))
   }

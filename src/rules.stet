@@ -37,6 +37,15 @@ pub fn outcome_of(rules: [Frozen<Rule>], input: [Value]) -> Text? {
   rules[at].outcome
 }
 
+// Whether every condition is on one of the first `fields` fields.
+pub spec fn Rule.fits(self, fields: Int) -> Bool {
+  every condition in @conditions { condition.field < fields }
+}
+
+pub spec fn fit(rules: [Frozen<Rule>], fields: Int) -> Bool {
+  every rule in rules { rule.fits(fields) }
+}
+
 pub spec fn any_matches(rules: [Frozen<Rule>], input: [Value]) -> Bool {
   any rule in rules { rule.matches(input) }
 }

@@ -1,8 +1,8 @@
 // Finds the inputs whose outcome a slip changes.
 
 import ./regions { Region, is_in }
-import ./rules { Rule, Value, any_matches, outcome_of }
-import ./slips { Slip, slipped }
+import ./rules { Rule, Value, any_matches, fit, outcome_of }
+import ./slips { Slip, can_make, slipped }
 
 // A table's rules beside the ones that a slip leaves. They agree on any input that isn't decided at
 // `row` by one of them, so that's the only place to search.
@@ -24,12 +24,12 @@ pub spec fn differ(ours: [Frozen<Rule>], theirs: [Frozen<Rule>], input: [Value])
 
 // Whether making the slip changes the input's outcome.
 pub spec fn catches(input: [Value], rules: [Frozen<Rule>], slip: Slip) -> Bool {
-  slipped(rules, slip) returns _ and differ(rules, slipped(rules, slip), input)
+  can_make(slip, rules) and differ(rules, slipped(rules, slip), input)
 }
 
 // Whether making the slip changes the outcome of no input in the region.
 pub spec fn is_harmless(slip: Slip, rules: [Frozen<Rule>], region: Region) -> Bool {
-  slipped(rules, slip) returns _ and every input: List<Value> {
+  can_make(slip, rules) and every input: List<Value> {
     if region.has(input) { not differ(rules, slipped(rules, slip), input) }
   }
 }
@@ -41,10 +41,16 @@ spec fn start_alike(ours: [Frozen<Rule>], theirs: [Frozen<Rule>], rows: Size) ->
 }
 
 pub fn Comparison.new(rules: [Frozen<Rule>], slip: Slip) -> Comparison {
+  proved require can_make(slip, rules)
   claim identical(result.right, rules)
-  claim slipped(rules, slip) returns _ and identical(result.wrong, slipped(rules, slip))
+  claim identical(result.wrong, slipped(rules, slip))
 
   Comparison { right: rules, wrong: slipped(rules, slip), row: slip.first_row() }
+}
+
+// Whether the region has every field that either table tests.
+pub spec fn Comparison.fits(self, region: Region) -> Bool {
+  fit(@right, region.domains.size) and fit(@wrong, region.domains.size)
 }
 
 pub fn Comparison.differs_on(self, input: [Value]) -> Bool {
@@ -61,6 +67,8 @@ fn matches_at(rules: [Frozen<Rule>], row: Size, input: [Value]) -> Bool {
 
 // Returns a part of the region in which every input catches the slip, or none if no input does.
 pub fn Comparison.difference_in(self, region: Region) -> Region? {
+  proved require @fits(region)
+  claim if result is some(part) { part.domains.size == region.domains.size }
   claim every input: List<Value> {
     if is_in(result, input) { region.has(input) and differ(@right, @wrong, input) }
   }
@@ -76,6 +84,8 @@ pub fn Comparison.difference_in(self, region: Region) -> Region? {
 // outcome. The two have the same rules above that row.
 fn disputed(region: Region, ours: [Frozen<Rule>], theirs: [Frozen<Rule>], row: Size) -> Region? {
   proved require start_alike(ours, theirs, row)
+  proved require fit(ours, region.domains.size) and fit(theirs, region.domains.size)
+  claim if result is some(part) { part.domains.size == region.domains.size }
   claim every input: List<Value> {
     if is_in(result, input) { region.has(input) and differ(ours, theirs, input) }
   }
@@ -102,6 +112,8 @@ fn disputed(region: Region, ours: [Frozen<Rule>], theirs: [Frozen<Rule>], row: S
         any_matches(theirs[..at], input) and not differ(ours, theirs, input)
       }
     }
+
+    invariant fit(agreeing, region.domains.size)
 
     rival = theirs[at]
     if not inside.may_match(rival) { continue }

@@ -1,6 +1,6 @@
 // The small mistakes that someone might make in a table, and the table that each one leaves.
 
-import ./rules { Rule, Test }
+import ./rules { Rule, Test, fit }
 
 // Rows and conditions are given by their positions, from 0.
 pub data Place { row: Size, condition: Size }
@@ -22,11 +22,24 @@ pub fn Slip.first_row(self) -> Size {
   }
 }
 
+// Whether the slip names rows and a condition that the table has, and suits that condition's kind.
+pub fn can_make(slip: Slip, rules: [Frozen<Rule>]) -> Bool {
+  match slip {
+    :shifted_threshold(place, _) =>
+      is_place(place, rules) and test_at(rules, place) is not :one_of(_)
+    :dropped_category(place, _) => is_place(place, rules) and test_at(rules, place) is :one_of(_)
+    :dropped_condition(place) => is_place(place, rules)
+    :dropped_row(row) => row < rules.size
+    :swapped_rows(earlier, later) => earlier < rules.size and later < rules.size
+  }
+}
+
 // Lists the slips that only a few inputs can catch first, since the cases that are built for those
 // often catch the rest.
 pub fn likely_slips(rules: [Frozen<Rule>]) -> List<Slip> {
   claim every slip: Slip { result.has(slip) == is_likely(slip, rules) }
   claim result.all_distinct(slip => slip)
+  claim every slip in result { can_make(slip, rules) }
 
   places = places_in(rules)
   misses = near_misses_at(places, rules)
@@ -64,7 +77,7 @@ spec fn is_near_miss(slip: Slip, place: Place, test: Test) -> Bool {
   }
 }
 
-spec fn is_place(place: Place, rules: [Frozen<Rule>]) -> Bool {
+fn is_place(place: Place, rules: [Frozen<Rule>]) -> Bool {
   place.row < rules.size and place.condition < rules[place.row].conditions.size
 }
 
@@ -159,7 +172,14 @@ fn near_misses(place: Place, test: Test) -> List<Slip> {
 
 // Returns the rules as they would be with the slip made.
 pub fn slipped(rules: [Frozen<Rule>], slip: Slip) -> List<Frozen<Rule>> {
+  proved require can_make(slip, rules)
   claim is_slipped(result, rules, slip)
+  claim every fields: Size {
+    if fit(rules, fields) { fit(result, fields) }
+  }
+
+  claim never panics
+  claim terminates
 
   var changed = copy rules
   match slip {

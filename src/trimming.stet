@@ -63,6 +63,7 @@ fn other_catcher(cases: [Case], comparison: Comparison, excluded: Size) -> Size?
 }
 
 fn remove_case(edit report: Report, case: Size) {
+  proved require case < report.cases.size
   claim identical(report.cases, (old report).cases.without(case))
     and has_same_slips(report, old report)
   claim every at, was in (old report).caught {
