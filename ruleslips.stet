@@ -2,11 +2,14 @@
 
 pub module
 
+must only panic explicitly
+must terminate
+
 import ./src/generation { catch_slips }
 import ./src/regions { Region }
 import ./src/reports
 import ./src/rules { Rule, fit, outcome_of }
-import ./src/slips { can_make, likely_slips, slipped }
+import ./src/slips { can_describe, can_make, likely_slips, slipped }
 import ./src/trimming { trim }
 import ./src/written
 
@@ -83,6 +86,7 @@ pub fn Table.allows(self, input: [Value]) -> Bool { @inputs.has(input) }
 // Returns the outcome of the first row that matches, or none if no row does.
 pub fn Table.outcome(self, input: [Value]) -> Text? {
   require @allows(input)
+  claim never panics
 
   outcome_of(@rules, input)
 }
@@ -164,6 +168,8 @@ spec fn Table.agrees_with(self, case: Case) -> Bool {
 pub fn Table.slips(self) -> List<Slip> {
   claim every slip: Slip { result.has(slip) == slips.is_likely(slip, @rules) }
   claim result.all_distinct(slip => slip)
+  claim every slip in result { can_make(slip, @rules) and can_describe(slip, @rules) }
+  claim never panics
 
   likely_slips(@rules)
 }
@@ -172,6 +178,7 @@ pub fn Table.slips(self) -> List<Slip> {
 // name a row or a condition that this one lacks, which is a panic.
 pub fn Table.with_slip(self, slip: Slip) -> Table {
   require can_make(slip, @rules)
+  claim never panics
   claim slips.is_slipped(result.rules, @rules, slip)
   claim every input: List<Value> { result.allows(input) == @allows(input) }
 
@@ -179,11 +186,17 @@ pub fn Table.with_slip(self, slip: Slip) -> Table {
 }
 
 // Puts one of this table's slips into words, as in "row 2: age >= 16 shifted to 17".
-pub fn Table.describe_slip(self, slip: Slip) -> Text { slips.describe(slip, @rules, @field_names) }
+pub fn Table.describe_slip(self, slip: Slip) -> Text {
+  require can_describe(slip, @rules)
+  claim never panics
+
+  slips.describe(slip, @rules, @field_names)
+}
 
 // Puts one of this table's cases into words, as in "age = 4, pass = staff -> free".
 pub fn Table.describe_case(self, case: Case) -> Text {
   require @allows(case.input)
+  claim never panics
 
   values = List.filled_by(@field_names.size, field => match case.input[field] {
     :number(n) => "{@field_names[field]} = {n}"

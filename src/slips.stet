@@ -119,6 +119,8 @@ fn swaps_among(rows: Size) -> List<Slip> {
 }
 
 fn test_at(rules: [Frozen<Rule>], place: Place) -> read Test {
+  proved require is_place(place, rules)
+
   rules[place.row].conditions[place.condition].test
 }
 
@@ -259,8 +261,19 @@ fn without(test: Test, name: Str) -> Test {
   :one_of(names.filter(each => each != name))
 }
 
+// A slip of whole rows is described without looking at them.
+pub fn can_describe(slip: Slip, rules: [Frozen<Rule>]) -> Bool {
+  match slip {
+    :shifted_threshold(place, _) | :dropped_condition(place) | :dropped_category(place, _) =>
+      is_place(place, rules)
+    :dropped_row(_) | :swapped_rows(_, _) => true
+  }
+}
+
 // Says what a slip is in a few words. Rows are counted from 1, as people count them.
 pub fn describe(slip: Slip, rules: [Frozen<Rule>], field_names: [Text]) -> Text {
+  proved require can_describe(slip, rules) and fit(rules, field_names.size)
+
   match slip {
     :shifted_threshold(place, to) => "{quote(place, rules, field_names)} shifted to {to}"
     :dropped_condition(place) => "{quote(place, rules, field_names)} dropped"
@@ -271,6 +284,8 @@ pub fn describe(slip: Slip, rules: [Frozen<Rule>], field_names: [Text]) -> Text 
 }
 
 fn quote(place: Place, rules: [Frozen<Rule>], field_names: [Text]) -> Text {
+  proved require is_place(place, rules) and fit(rules, field_names.size)
+
   condition = rules[place.row].conditions[place.condition]
   test = match condition.test {
     :at_least(limit) => ">= {limit}"
