@@ -39,6 +39,13 @@ test "a threshold at an end of Int leaves nothing beyond it" {
   expect everything.avoiding([rule([(0, :at_most(Int.max_value()))])]) is none
 }
 
+// The proofs leave out the depth of the recursion. Each of these rules takes a level of its own.
+test "a search can go 2,000 rules deep" {
+  depth = 2_000
+  columns = List.filled_by(depth, at => rule([(0, :at_least(at + 1)), (0, :at_most(at + 1))]))
+  expect square(0, depth).avoiding(columns)?.sample() == point(0, 0)
+}
+
 test "categories are divided by the lists that name them" {
   colors = domains.categories(Set.of(["red", "green", "blue"])) else panic("there are no colors")
   region = Region { domains: [colors] }
