@@ -15,7 +15,7 @@
 
 ## Other rules
 - The same table and own cases always give the same report.
-- Where a generated case could have any of several values, it has the number nearest to zero, or the first category in the field's order.
+- The search leaves each generated case a range of numbers or a set of categories for each field. The case has the number nearest to zero in that range, or the first of those categories in the field's order. A value outside them might have done as well.
 - A threshold outside its field's domain is accepted, and so is a row that can never match. Dropping such a row shows up as making no difference.
 - A category that's repeated in a list counts once. Names are compared exactly, so case matters.
 - "No row matches" is an outcome of its own, which differs from every row's.

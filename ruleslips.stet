@@ -42,7 +42,7 @@ CaseProblem is Shown {
 pub type Table { field_names: List<Text>, inputs: Region, rules: List<Frozen<Rule>> }
   claim @field_names.size == @inputs.domains.size and fit(@rules, @inputs.domains.size)
 
-pub fn Table.new(fields: [Field], rows: [Row]) -> Table fails TableProblem {
+pub fn Table.new(fields: [Field], rows: [Row]) -> Table fails TableProblem uses nothing {
   claim never panics
   claim terminates
 
@@ -93,7 +93,7 @@ pub fn Table.outcome(self, input: [Value]) -> Text? {
 
 // Returns cases that catch every likely slip that can be caught, and lists the slips that can't.
 // The cases begin with `own`, and others are added only for the slips that those miss.
-pub fn Table.generate(self, own: [Case] = []) -> Report fails CaseProblem {
+pub fn Table.generate(self, own: [Case] = []) -> Report fails CaseProblem uses nothing {
   // The search recurses, at most once for each row.
   claim never panics except ["deep recursion"]
   claim terminates

@@ -18,6 +18,11 @@ pub fn Domain.has(self, value: Value) -> Bool {
 // Returns one of the values. Of numbers, the one nearest to zero is the easiest to read.
 pub fn Domain.sample(self) -> Value {
   claim @has(result)
+  claim every n: Int {
+    if @has(:number(n)) {
+      result is :number(chosen) and max(chosen, -chosen) <= max(n, -n)
+    }
+  }
 
   match self {
     :numbers(range) => :number(0.clamp(range.low, range.high))

@@ -65,6 +65,28 @@ test "thresholds at the ends of Int get their cases" {
   ])
 }
 
+test "a field that no row tests has the number nearest to zero, or its first category" {
+  fields = [
+    Field.numbers("below", -9, -3),
+    Field.numbers("around", -9, 9),
+    Field.numbers("above", 3, 9),
+    Field.categories("size", ["small", "large", "medium"]),
+  ]
+
+  expect Table.new(fields, [Row("yes")]).generate().cases.map(case => case.input)
+    == [[:number(-3), :number(0), :number(3), :category("small")]]
+}
+
+test "a category is chosen in its field's order, and not in a row's" {
+  field = Field.categories("letter", ["e", "d", "c", "b", "a"])
+
+  // Each row covers for the other, so no category needs a case of its own.
+  row = Row("yes").one_of("letter", ["a", "b", "e"])
+  table = Table.new([field], [row, row, Row("no")])
+  expect table.generate().cases.map(case => table.describe_case(case))
+    == ["letter = d -> no", "letter = e -> yes"]
+}
+
 test "a case is put into words with its fields' names" {
   expect fares().describe_case(Case { input: rider(4, "staff"), expected: "free" })
     == "age = 4, pass = staff -> free"

@@ -42,6 +42,11 @@ test "a list's only category isn't dropped by itself" {
   expect slips_in_words(table) == ["row 1: pass in [staff] dropped", "row 1 dropped"]
 }
 
+test "a category that's repeated in a list counts once" {
+  table = Table.new(fare_fields(), [Row("free").one_of("pass", ["staff", "staff"])])
+  expect slips_in_words(table) == ["row 1: pass in [staff] dropped", "row 1 dropped"]
+}
+
 test "each kind of slip changes the table as its name says" {
   table = fares()
   oldest = Place { row: 1, condition: 1 }
