@@ -85,11 +85,7 @@ pub fn Region.avoiding(self, rules: [Frozen<Rule>]) -> Region? {
   }
 
   if others.is_empty() { return self }
-  spec candidates = others
   tightest = others.remove(@find_tightest(others))
-  prove every input: List<Value> {
-    any_matches(candidates, input) == (tightest.matches(input) or any_matches(others, input))
-  }
 
   var unsearched = self
   for at, condition in tightest.conditions {

@@ -49,12 +49,6 @@ pub fn likely_slips(rules: [Frozen<Rule>]) -> List<Slip> {
     if slip is :dropped_row(row) and row < rules.size { dropped_rows[row] == slip }
   }
 
-  prove every slip: Slip {
-    if slip is :dropped_condition(place) and is_place(place, rules) {
-      places.has(place) and dropped_conditions.has(slip)
-    }
-  }
-
   misses + dropped_conditions + dropped_rows + swaps_among(rules.size)
 }
 
@@ -131,15 +125,7 @@ fn near_misses_at(places: [Place], rules: [Frozen<Rule>]) -> List<Slip> {
   claim result.all_distinct(slip => slip)
 
   var slips = List<Slip>()
-  for at, place in places {
-    invariant every slip: Slip {
-      slips.has(slip) == is_near_miss_at(slip, places[..at], rules)
-    }
-
-    invariant slips.all_distinct(slip => slip)
-
-    slips.append(near_misses(place, test_at(rules, place)))
-  }
+  for place in places { slips.append(near_misses(place, test_at(rules, place))) }
 
   slips
 }

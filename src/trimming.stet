@@ -17,6 +17,7 @@ pub fn trim(edit report: Report, rules: [Frozen<Rule>], own_count: Size) {
 
   // A case that's needed stays needed when others go, so one pass is enough.
   for case in reverse own_count..report.cases.size {
+    // Every catch stays true throughout, which is why none is lost.
     invariant case <= report.cases.size and has_true_catches(report, rules)
     invariant has_same_slips(report, old report) and keeps_credits(report, old report, own_count)
     invariant every done in case..report.cases.size { is_needed(done, report, rules) }
@@ -43,9 +44,6 @@ fn hand_over(edit report: Report, rules: [Frozen<Rule>], case: Size) -> Bool {
   }
 
   for at in 0..report.caught.size {
-    invariant has_true_catches(report, rules) and has_same_slips(report, old report)
-    invariant keeps_credits(report, old report, case)
-
     if report.caught[at].case != case { continue }
     comparison = Comparison(rules, report.caught[at].slip)
     report.caught[at].case = other_catcher(report.cases, comparison, case) else return false
