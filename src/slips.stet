@@ -26,12 +26,18 @@ pub fn Slip.first_row(self) -> Size {
 pub fn can_make(slip: Slip, rules: [Frozen<Rule>]) -> Bool {
   match slip {
     :shifted_threshold(place, _) =>
-      is_place(place, rules) and test_at(rules, place) is not :one_of(_)
-    :dropped_category(place, _) => is_place(place, rules) and test_at(rules, place) is :one_of(_)
-    :dropped_condition(place) => is_place(place, rules)
+      has_place(rules, place) and test_at(rules, place) is not :one_of(_)
+    :dropped_category(place, _) => has_place(rules, place) and test_at(rules, place) is :one_of(_)
+    :dropped_condition(place) => has_place(rules, place)
     :dropped_row(row) => row < rules.size
     :swapped_rows(earlier, later) => earlier < rules.size and later < rules.size
   }
+}
+
+fn has_place(rules: [Frozen<Rule>], place: Place) -> Bool {
+  claim result == is_place(place, rules)
+
+  rules.get(place.row) is some(rule) and place.condition < rule.conditions.size
 }
 
 // Lists the slips that only a few inputs can catch first, since the cases that are built for those
@@ -71,7 +77,7 @@ spec fn is_near_miss(slip: Slip, place: Place, test: Test) -> Bool {
   }
 }
 
-fn is_place(place: Place, rules: [Frozen<Rule>]) -> Bool {
+spec fn is_place(place: Place, rules: [Frozen<Rule>]) -> Bool {
   place.row < rules.size and place.condition < rules[place.row].conditions.size
 }
 
@@ -251,7 +257,7 @@ fn without(test: Test, name: Str) -> Test {
 pub fn can_describe(slip: Slip, rules: [Frozen<Rule>]) -> Bool {
   match slip {
     :shifted_threshold(place, _) | :dropped_condition(place) | :dropped_category(place, _) =>
-      is_place(place, rules)
+      has_place(rules, place)
     :dropped_row(_) | :swapped_rows(_, _) => true
   }
 }
