@@ -7,11 +7,14 @@
 ## Rules that must always hold
 1. If a slip is listed as caught, one of my returned cases gets a different outcome when that slip is made.
 2. If a slip is listed as making no difference, no input within my domains could show it.
-3. Every likely slip is listed as one or the other. Trimming never loses a catch.
+3. Every likely slip is listed once, as one or the other, and no other slip is. Trimming never loses a catch.
 4. My own cases all come back, unchanged and in order.
 5. Every generated input lies within the domains that I declared.
 6. Every case expects just what my table gives: the outcome of the first row that matches.
 7. No generated case is spare. Without it, some slip would go uncaught.
+8. If one of my own cases catches a slip, the report credits one of mine.
+9. A table or a case of mine is refused only if something is wrong with it, and the refusal says what and where.
+10. Any table that's accepted gets its report, with no panic, if there's enough time, memory and stack.
 
 ## Other rules
 - The same table and own cases always give the same report.

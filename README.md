@@ -64,19 +64,41 @@ They're made one at a time.
 | `swapped_rows` | Any two rows change places. |
 
 ## What's proved
-For every table, whenever `generate` returns:
-- Every slip listed as caught changes the outcome of the case that it names.
-- A slip listed as harmless changes the outcome of no input within the domains.
-- Every slip of the kinds above is listed as one or the other, so trimming never loses a catch.
-- Your own cases come back first, unchanged and in order. They're refused only for the two reasons above.
-- Every case is within the declared domains, and expects the outcome of the first row that matches.
-- No generated case is spare: each is the only one that catches some slip. That doesn't make the set the smallest possible.
+Of a table as you write it:
+- A field has just the values that you declare. `at_least`, `at_most`, `between` and `one_of` mean what they say, with every bound inclusive, and a row needs all of its conditions.
+- An input's outcome is that of the first row that matches, or none if no row does.
+- `Table.new` accepts every table that has none of the problems above, and refuses every other. A refusal gives a problem that the table really has, with its field, or its row and the name at fault.
+- `slips()` lists each slip of the kinds above once, and no other. `with_slip` makes just that change.
 
-These are only tested, mostly against a model that tries every slip on every input of small tables:
-- `at_least`, `at_most`, `between` and `one_of` mean what they say, and a row needs all of its conditions. The proofs take that as given.
-- `Table.new` accepts and refuses the right tables.
-- `generate` doesn't panic, lists no slip twice, and credits your own cases first.
+Of `generate`, for every table:
+- It fails only if one of your cases is wrong, and then names the first such case and the right reason. Otherwise your cases come back first, unchanged and in order.
+- Every case is within the declared domains, and expects the outcome of the first row that matches.
+- Each of the table's slips is listed exactly once, as caught or as harmless, and no other is. So trimming never loses a catch.
+- Every slip listed as caught changes the outcome of the case that it names. That's one of yours if any of yours catches it.
+- A slip listed as harmless changes the outcome of no input within the domains.
+- No generated case is spare: each is the only one that catches some slip.
+
+Every call ends. Given enough memory and stack, none panics, except on the caller's mistakes that are listed under "Checked on every call".
+
+### Where the proofs stop
+- **The stack.** The search recurses, at most once for each row, and nothing proves that this fits. A test takes it 2,000 levels deep. Tried by hand, native code managed 10,000, and JavaScript under Node managed 2,000 but not 5,000. A browser may allow fewer.
+- **Time and memory.** That a call ends doesn't mean that it ends soon. See Speed.
+- **The number of cases.** None is spare, but the set may not be the smallest possible.
+
+### Checked on every call
+These are mistakes in the calling program, and each is a panic:
+- Giving `outcome` or `describe_case` an input that the table doesn't allow.
+- Giving `with_slip` a slip whose row or condition the table lacks, or that doesn't suit that condition's kind.
+- Giving `describe_slip` a slip whose condition the table lacks.
+
+The table's own slips, and the cases in its reports, are proved to pass these checks.
+
+### Only tested
 - The wording of descriptions and failures.
+- The order of the slips and of the generated cases, and that `between` counts its lower end as the first of its two conditions.
+- Which values a case gets when several would do.
+
+The tests also compare reports with a model that tries every slip on every input of a small table. Its tables have up to four fields, with negative domains, domains of one value, several category fields and the ends of Int. In a domain that's too wide to list, it tries the ends and the numbers near each threshold.
 
 ## Speed
 The width of a range doesn't matter, but the number of rows does, since every pair is swapped. In test/large.stet, a table of 100 rows takes under half a second, one of 300 takes up to 4 seconds, and one of 1,000 takes up to about 100 seconds and 100 MB. Whether earlier rows hide a slip is as hard a question as satisfiability, and the search never gives up, so a table with many dozens of tangled fields can take far longer.
