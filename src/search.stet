@@ -101,6 +101,13 @@ fn disputed(region: Region, ours: [Frozen<Rule>], theirs: [Frozen<Rule>], row: S
 
   // The tables agree if an earlier row decides, or if theirs reaches the same outcome another way.
   var agreeing = ours[..row].filter(earlier => inside.may_match(earlier))
+
+  // Without this step the proof takes a long search, which an importer would have to repeat.
+  prove every input: List<Value> {
+    if inside.has(input) { any_matches(agreeing, input) == any_matches(ours[..row], input) }
+  }
+
+  prove identical(ours[..row], theirs[..row])
   if agreeing.any(earlier => inside.must_match(earlier)) { return none }
   for at in row..theirs.size {
     invariant every input: List<Value> {
