@@ -48,6 +48,8 @@ pub fn catch_slips(rules: [Frozen<Rule>], inputs: Region, own: [Case]) -> Report
       }
     }
 
+    // Without the lemma the proof takes a long search, which an importer would have to repeat.
+    proof reports.can_list_next(caught, harmless, likely, at)
     comparison = Comparison(rules, slip)
     difference = comparison.difference_in(inputs) else {
       harmless.push(slip)

@@ -18,11 +18,22 @@ pub data Report {
 
 // Whether two lists between them hold each of `slips` once, and nothing else.
 pub spec fn lists_each_once(caught: [Catch], harmless: [Slip], slips: [Slip]) -> Bool {
+  opaque
   caught.all_distinct(each => each.slip)
     and harmless.all_distinct(slip => slip)
     and every each in caught { slips.has(each.slip) and not harmless.has(each.slip) }
     and every slip in harmless { slips.has(slip) }
     and every slip in slips { harmless.has(slip) or caught.any(each => each.slip == slip) }
+}
+
+// The next slip can go on either list.
+pub proof fn can_list_next(caught: [Catch], harmless: [Slip], slips: [Slip], at: Int) {
+  require 0 <= at < slips.size and slips.all_distinct(slip => slip)
+  require lists_each_once(caught, harmless, slips[..at])
+  claim lists_each_once(caught, harmless + [slips[at]], slips[..at + 1])
+  claim every each: Catch {
+    if each.slip == slips[at] { lists_each_once(caught + [each], harmless, slips[..at + 1]) }
+  }
 }
 
 // Whether a slip that one of the user's own cases catches is credited to one of those.

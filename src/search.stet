@@ -104,7 +104,9 @@ fn disputed(region: Region, ours: [Frozen<Rule>], theirs: [Frozen<Rule>], row: S
 
   // Without this step the proof takes a long search, which an importer would have to repeat.
   prove every input: List<Value> {
-    if inside.has(input) { any_matches(agreeing, input) == any_matches(ours[..row], input) }
+    if inside.has(input) {
+      any_matches(agreeing, input) == any_matches(ours[..row], input)
+    }
   }
 
   prove identical(ours[..row], theirs[..row])
