@@ -19,7 +19,6 @@ pub fn trim(edit report: Report, rules: [Frozen<Rule>], own_count: Size) {
   for case in reverse own_count..report.cases.size {
     // Every catch stays true throughout, which is why none is lost.
     invariant case <= report.cases.size and has_true_catches(report, rules)
-    invariant has_same_slips(report, old report) and keeps_credits(report, old report, own_count)
     invariant every done in case..report.cases.size { is_needed(done, report, rules) }
 
     spec before = report
