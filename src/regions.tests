@@ -39,9 +39,9 @@ test "a threshold at an end of Int leaves nothing beyond it" {
   expect everything.avoiding([rule([(0, :at_most(Int.max_value()))])]) is none
 }
 
-// The proofs leave out the depth of the recursion. Each of these rules takes a level of its own.
-test "a search can go 2,000 rules deep" {
-  depth = 2_000
+// Each of these rules takes a step of its own. test/javascript.sh runs this on a small stack.
+test "a search can go 5,000 rules deep" {
+  depth = 5_000
   columns = List.filled_by(depth, at => rule([(0, :at_least(at + 1)), (0, :at_most(at + 1))]))
   expect square(0, depth).avoiding(columns)?.sample() == point(0, 0)
 }
