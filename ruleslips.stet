@@ -94,8 +94,7 @@ pub fn Table.outcome(self, input: [Value]) -> Text? {
 // Returns cases that catch every likely slip that can be caught, and lists the slips that can't.
 // The cases begin with `own`, and others are added only for the slips that those miss.
 pub fn Table.generate(self, own: [Case] = []) -> Report fails CaseProblem uses nothing {
-  // The search recurses, at most once for each row.
-  claim never panics except ["deep recursion"]
+  claim never panics
   claim terminates
 
   // The user's cases are kept, and are only refused if one of them is wrong.
