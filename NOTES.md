@@ -14,7 +14,7 @@
 7. No generated case is spare. Without it, some slip would go uncaught.
 8. If one of my own cases catches a slip, the report credits one of mine.
 9. A table or a case of mine is refused only if something is wrong with it, and the refusal says what and where.
-10. Any table that's accepted gets its report, with no panic, if there's enough time, memory and stack.
+10. Any table that's accepted gets its report, with no panic, if there's enough time and memory.
 
 ## Other rules
 - The same table and own cases always give the same report.

@@ -78,12 +78,11 @@ Of `generate`, for every table:
 - A slip listed as harmless changes the outcome of no input within the domains.
 - No generated case is spare: each is the only one that catches some slip.
 
-Every call ends. Given enough memory and stack, none panics, except on the caller's mistakes that are listed under "Checked on every call".
+Every call ends. Given enough memory, none panics, except on the caller's mistakes that are listed under "Checked on every call".
 
 In a program that adds the package, `stet prove` repeats some of these proofs. That takes up to a minute at first, and is then cached. `stet prove deps` repeats them all.
 
 ### Where the proofs stop
-- **The stack.** The search recurses, at most once for each row, and nothing proves that this fits. A test takes it 2,000 levels deep. Tried by hand, native code managed 10,000, and JavaScript under Node managed 2,000 but not 5,000. A browser may allow fewer.
 - **Time and memory.** That a call ends doesn't mean that it ends soon. See Speed.
 - **The number of cases.** None is spare, but the set may not be the smallest possible.
 

@@ -3,7 +3,7 @@
 // A case starts as a draft, which is a region whose inputs all catch the slips that it was given. A
 // later slip narrows a draft if it can, so one case often serves many.
 
-import ./regions { Region }
+import ./regions { Region, is_within }
 import ./reports { Case, Catch, Report, credits_own_first, has_true_catches, lists_each_once }
 import ./rules { Rule, Value, fit, outcome_of }
 import ./search { Comparison, catches, differ, is_harmless }
@@ -99,12 +99,6 @@ fn draft_for(edit drafts: List<Draft>, comparison: Comparison, take fresh: Regio
 
   drafts.push(Draft(fresh, comparison.right))
   drafts.size - 1
-}
-
-spec fn is_within(part: Region, whole: Region) -> Bool {
-  part.domains.size == whole.domains.size and every input: List<Value> {
-    if part.has(input) { whole.has(input) }
-  }
 }
 
 fn case_for(rules: [Frozen<Rule>], take input: List<Value>) -> Case {

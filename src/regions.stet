@@ -13,6 +13,12 @@ pub spec fn is_in(part: Region?, input: [Value]) -> Bool {
   part is some(region) and region.has(input)
 }
 
+pub spec fn is_within(part: Region, whole: Region) -> Bool {
+  part.domains.size == whole.domains.size and every input: List<Value> {
+    if part.has(input) { whole.has(input) }
+  }
+}
+
 pub fn Region.sample(self) -> List<Value> {
   claim @has(result)
 
@@ -77,49 +83,161 @@ pub fn Region.avoiding(self, rules: [Frozen<Rule>]) -> Region? {
   }
 
   claim terminates
-  decreases rules.size
 
-  var others = rules.filter(rule => @may_match(rule))
-  prove every input: List<Value> {
-    if @has(input) { any_matches(others, input) == any_matches(rules, input) }
-  }
-
-  if others.is_empty() { return self }
-  tightest = others.remove(@find_tightest(others))
-
-  var unsearched = self
-  for at, condition in tightest.conditions {
+  var pending: List<Branch> = [Branch(self, rules)]
+  while pending.pop() is some(branch) {
+    invariant every each in pending { each.lists_matches(rules) and is_within(each.region, self) }
     invariant every input: List<Value> {
-      unsearched.has(input)
-        == (@has(input) and tightest.conditions[..at].all(each => each.holds(input)))
+      if @has(input) { any_matches(rules, input) or is_in_any(pending, input) }
     }
 
-    invariant every input: List<Value> {
-      if @has(input) { unsearched.has(input) or any_matches(others, input) }
-    }
+    decreases work_in(pending, rules)
 
-    invariant unsearched.domains.size == @domains.size
-
-    if unsearched.failing(condition) is some(part) {
-      // allow(deep-input): each level takes one rule out, so it's no deeper than the table is long.
-      if part.avoiding(others) is some(found) { return found }
-      unsearched = try unsearched.passing(condition)
-    }
+    live = branch.without_cleared(rules)
+    if live.rows.is_empty() { return live.region }
+    smaller = live.split(rules, live.region.find_tightest(rules, live.rows))
+    proof splitting_saves_work(branch, smaller, rules)
+    pending.append(smaller)
   }
 
   none
 }
 
+// A region that's still to be searched, and the positions of the rules that may match in it.
+data Branch { region: Region, rows: Frozen<List<Size>> }
+
+spec fn Branch.fits(self, rules: [Frozen<Rule>]) -> Bool {
+  fit(rules, @region.domains.size) and every row in @rows { row < rules.size }
+}
+
+// Whether every rule that matches in the region is listed.
+spec fn Branch.lists_matches(self, rules: [Frozen<Rule>]) -> Bool {
+  @fits(rules) and every input: List<Value> {
+    if @region.has(input) and any_matches(rules, input) {
+      any row in @rows { rules[row].matches(input) }
+    }
+  }
+}
+
+spec fn is_in_any(branches: [Branch], input: [Value]) -> Bool {
+  any branch in branches { branch.region.has(input) }
+}
+
+fn Branch.new(region: Region, rules: [Frozen<Rule>]) -> Branch {
+  proved require fit(rules, region.domains.size)
+  claim identical(result.region, region) and result.lists_matches(rules)
+
+  rows: List<Size> = List.filled_by(rules.size, row => row)
+  prove every row in 0..rules.size { rows[row] == row }
+  Branch { region, rows: Frozen.of(rows) }
+}
+
+fn Branch.without_cleared(self, rules: [Frozen<Rule>]) -> Branch {
+  proved require @lists_matches(rules)
+  claim identical(result.region, @region) and result.lists_matches(rules)
+  claim result.rows.size <= @rows.size
+
+  rows = @rows.filter(row => @region.may_match(rules[row]))
+  prove every row in @rows { not @region.may_match(rules[row]) or rows.has(row) }
+  prove every input: List<Value> {
+    every row in @rows {
+      if @region.has(input) and rules[row].matches(input) { rows.has(row) }
+    }
+  }
+
+  Branch { region: @region, rows: Frozen.of(rows) }
+}
+
+// Returns the branches that are clear of one of the listed rules, with the first to search last.
+fn Branch.split(self, rules: [Frozen<Rule>], row: Size) -> List<Branch> {
+  proved require @rows.has(row) and @lists_matches(rules)
+  claim result.size <= rules[row].conditions.size
+  claim every each in result {
+    each.lists_matches(rules) and is_within(each.region, @region) and each.rows.size < @rows.size
+  }
+
+  claim every input: List<Value> {
+    if @region.has(input) { any_matches(rules, input) or is_in_any(result, input) }
+  }
+
+  rows = Frozen.of(@rows.filter(other => other != row))
+  @region.parts_failing(rules[row]).reversed().map(region => Branch { region, rows })
+}
+
+// The most steps that it can take to search the branches.
+spec fn work_in(branches: [Branch], rules: [Frozen<Rule>]) -> Int {
+  branches.sum(branch => tree_size(rules.sum(rule => rule.conditions.size), branch.rows.size))
+}
+
+spec fn tree_size(width: Int, depth: Int) -> Int {
+  claim result >= 1
+
+  if depth <= 0 or width <= 0 { 1 } else { 1 + width * tree_size(width, depth - 1) }
+}
+
+proof fn deeper_is_larger(width: Int, shallow: Int, deep: Int) {
+  require shallow <= deep
+  claim tree_size(width, shallow) <= tree_size(width, deep)
+
+  if shallow > 0 { deeper_is_larger(width, shallow - 1, deep - 1) }
+}
+
+proof fn splitting_saves_work(branch: Branch, smaller: [Branch], rules: [Frozen<Rule>]) {
+  require any rule in rules { smaller.size <= rule.conditions.size }
+  require every each in smaller { each.rows.size < branch.rows.size }
+  claim work_in(smaller, rules) < work_in([branch], rules)
+
+  width = rules.sum(rule => rule.conditions.size)
+  most = tree_size(width, branch.rows.size - 1)
+  prove smaller.size <= width
+  prove every each in smaller { tree_size(width, each.rows.size) <= most } by {
+    deeper_is_larger(width, each.rows.size, branch.rows.size - 1)
+  }
+
+  prove work_in(smaller, rules) <= smaller.size * most
+}
+
+// Divides the inputs that don't match the rule by the first condition that each one fails.
+fn Region.parts_failing(self, rule: Rule) -> List<Region> {
+  proved require rule.fits(@domains.size)
+  claim result.size <= rule.conditions.size
+  claim every part in result { part.domains.size == @domains.size }
+  claim every input: List<Value> {
+    (any part in result { part.has(input) }) == (@has(input) and not rule.matches(input))
+  }
+
+  var rest = self, parts = List<Region>()
+  for at, condition in rule.conditions {
+    invariant parts.size <= at and rest.domains.size == @domains.size
+    invariant every part in parts { part.domains.size == @domains.size }
+    invariant every input: List<Value> {
+      rest.has(input) == (@has(input) and rule.conditions[..at].all(each => each.holds(input)))
+    }
+
+    invariant every input: List<Value> {
+      (any part in parts { part.has(input) }) == (@has(input) and not rest.has(input))
+    }
+
+    if rest.failing(condition) is some(part) {
+      parts.push(part)
+      rest = rest.passing(condition) else return parts
+    }
+  }
+
+  parts
+}
+
 // Of rules that are equally tight, this picks the last. Later rows tend to be broader, as tiers
 // are, so getting clear of one often gets clear of those above it too.
-fn Region.find_tightest(self, rules: [Frozen<Rule>]) -> Size {
-  proved require rules.size > 0 and fit(rules, @domains.size)
-  claim result < rules.size
+fn Region.find_tightest(self, rules: [Frozen<Rule>], rows: [Size]) -> Size {
+  proved require fit(rules, @domains.size)
+  proved require rows.size > 0 and every row in rows { row < rules.size }
+  claim rows.has(result)
 
-  var tightest = 0, fewest = Int.max_value()
-  for at, rule in rules {
-    ways_out = @count_ways_out(rule)
-    if ways_out <= fewest { (tightest, fewest) = (at, ways_out) }
+  var tightest = rows[0], fewest = Int.max_value()
+  for row in rows {
+    ways_out = @count_ways_out(rules[row])
+    if ways_out <= fewest { (tightest, fewest) = (row, ways_out) }
   }
 
   tightest
