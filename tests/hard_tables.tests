@@ -1,6 +1,7 @@
 // Tables of a modest size on which a careless search would never finish. Each test fails by running
 // out of steps.
 
+import random
 import ruleslips { Field, Row, Table }
 
 test "knock-out rules above a full grid of prices don't stall the search" {
@@ -21,4 +22,50 @@ test "knock-out rules above a full grid of prices don't stall the search" {
 
   report = Table.new(fields, knock_outs + prices + [Row("ask a clerk")]).generate()
   expect report.harmless.filter(slip => slip is :dropped_row(_)) == [:dropped_row(38)]
+}
+
+// A row for each cell of a grid, in which the first `sides` fields are each cut into `bands`.
+fn grid(sides: Int, bands: Int) -> List<Row> {
+  var rows: List<Row> = [Row("price")]
+  for side in 0..sides {
+    rows = rows.flat_map(row => List.filled_by(bands, band => {
+      row.between("field {side}", 100 * band / bands, 100 * (band + 1) / bands - 1)
+    }))
+  }
+
+  rows
+}
+
+// It tests two of the other fields, and perhaps one of the grid's. It never matches an input whose
+// other fields are all 50.
+fn side_rule(edit rng: random.Rng, sides: Int, others: Int) -> Row {
+  var row = Row("refuse {rng.below(3)}")
+  if rng.below(3) == 0 {
+    row = row.at_least("field {rng.below(sides)}", rng.below(100))
+  }
+
+  for _ in 0..2 {
+    (field, margin) = ("field {sides + rng.below(others)}", 1 + rng.below(49))
+    is_floor = rng.below(2) == 0
+    row = if is_floor { row.at_least(field, 50 + margin) } else { row.at_most(field, 50 - margin) }
+  }
+
+  row
+}
+
+test "whether a grid is full is found out, whatever other rules are mixed in with it" (seed: u32) {
+  var rng = random.new(seed)
+  (sides, bands) = [(2, 4), (3, 2), (3, 3), (4, 2), (5, 2)][rng.below(5)]
+  var rows = grid(sides, bands)
+  has_hole = rng.below(2) == 0
+  if has_hole { _ = rows.remove(rng.below(rows.size)) }
+
+  others = 10 + rng.below(90)
+  for _ in 0..50 {
+    rows.insert(rng.below(rows.size + 1), side_rule(edit rng, sides, others))
+  }
+
+  fields = List.filled_by(sides + others, at => Field.numbers("field {at}", 0, 99))
+  report = Table.new(fields, rows + [Row("ask a clerk")]).generate()
+  expect report.harmless.has(:dropped_row(rows.size)) == not has_hole
 }
