@@ -71,6 +71,9 @@ pub fn Region.must_match(self, rule: Rule) -> Bool {
 //
 // This is as hard as satisfiability, and it's searched in the same way. An input has to fail some
 // condition of each rule, so the rule that leaves the fewest to choose from is taken first.
+//
+// A rule gains weight with each dead end that it causes, and is then taken sooner. Otherwise, rules
+// that cover the region between them would be searched again for every way past unrelated ones.
 pub fn Region.avoiding(self, rules: [Frozen<Rule>]) -> Region? {
   proved require fit(rules, @domains.size)
   claim if result is some(part) { part.domains.size == @domains.size }
@@ -85,6 +88,7 @@ pub fn Region.avoiding(self, rules: [Frozen<Rule>]) -> Region? {
   claim terminates
 
   var pending: List<Branch> = [Branch(self, rules)]
+  var weights = List.filled(rules.size, 1.0)
   while pending.pop() is some(branch) {
     invariant every each in pending { each.lists_matches(rules) and is_within(each.region, self) }
     invariant every input: List<Value> {
@@ -95,7 +99,9 @@ pub fn Region.avoiding(self, rules: [Frozen<Rule>]) -> Region? {
 
     live = branch.without_cleared(rules)
     if live.rows.is_empty() { return live.region }
-    smaller = live.split(rules, live.region.find_tightest(rules, live.rows))
+    tightest = live.find_tightest(rules, weights)
+    smaller = live.split(rules, tightest)
+    if smaller.is_empty() { weights[tightest] += 1.0 }
     proof splitting_saves_work(branch, smaller, rules)
     pending.append(smaller)
   }
@@ -146,6 +152,23 @@ fn Branch.without_cleared(self, rules: [Frozen<Rule>]) -> Branch {
   }
 
   Branch { region: @region, rows: Frozen.of(rows) }
+}
+
+// A rule that leaves no choice comes before any other, whatever their weights.
+//
+// Of rules that are equally tight, this picks the last. Later rows tend to be broader, as tiers
+// are, so getting clear of one often gets clear of those above it too.
+fn Branch.find_tightest(self, rules: [Frozen<Rule>], weights: [F64]) -> Size {
+  proved require @rows.size > 0 and @fits(rules) and weights.size == rules.size
+  claim @rows.has(result)
+
+  var tightest = @rows[0], least = F64.infinity()
+  for row in @rows {
+    slack = F64(@region.count_ways_out(rules[row]) - 1) / weights[row]
+    if slack <= least { (tightest, least) = (row, slack) }
+  }
+
+  tightest
 }
 
 // Returns the branches that are clear of one of the listed rules, with the first to search last.
@@ -225,22 +248,6 @@ fn Region.parts_failing(self, rule: Rule) -> List<Region> {
   }
 
   parts
-}
-
-// Of rules that are equally tight, this picks the last. Later rows tend to be broader, as tiers
-// are, so getting clear of one often gets clear of those above it too.
-fn Region.find_tightest(self, rules: [Frozen<Rule>], rows: [Size]) -> Size {
-  proved require fit(rules, @domains.size)
-  proved require rows.size > 0 and every row in rows { row < rules.size }
-  claim rows.has(result)
-
-  var tightest = rows[0], fewest = Int.max_value()
-  for row in rows {
-    ways_out = @count_ways_out(rules[row])
-    if ways_out <= fewest { (tightest, fewest) = (row, ways_out) }
-  }
-
-  tightest
 }
 
 fn Region.count_ways_out(self, rule: Rule) -> Int {
