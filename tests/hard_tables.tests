@@ -69,3 +69,15 @@ test "whether a grid is full is found out, whatever other rules are mixed in wit
   report = Table.new(fields, rows + [Row("ask a clerk")]).generate()
   expect report.harmless.has(:dropped_row(rows.size)) == not has_hole
 }
+
+fn postcodes() -> List<Text> { List.filled_by(40_000, at => "{at}") }
+
+test "a field of 40,000 postcodes, of which the rows name a few, doesn't stall the search" {
+  codes = postcodes()
+  fields = [Field.categories("postcode", codes), Field.numbers("weight", 0, 9_999)]
+  remote = List.filled_by(5, at => Row("remote").one_of("postcode", codes[10 * at..10 * at + 10]))
+  tiers = List.filled_by(145, at => Row("tier {at}").at_most("weight", 10 * at + 10))
+
+  // Only the order of the remote areas makes no difference.
+  expect Table.new(fields, remote + tiers).generate().harmless.size == 10
+}
