@@ -81,3 +81,24 @@ test "a field of 40,000 postcodes, of which the rows name a few, doesn't stall t
   // Only the order of the remote areas makes no difference.
   expect Table.new(fields, remote + tiers).generate().harmless.size == 10
 }
+
+test "more categories that no row names change neither the report nor its cost" (seed: u32) {
+  var rng = random.new(seed)
+  codes = postcodes()
+  named = List.filled_by(8, _ => codes[rng.below(if rng.below(2) == 0 { 10 } else { codes.size })])
+  rows = List.filled_by(100, at => {
+    row = Row("tier {at}").at_most("weight", 10 * at + 10)
+    if rng.below(4) > 0 { return row }
+    row.one_of(
+      if rng.below(2) == 0 { "from" } else { "to" },
+      List.filled_by(3, _ => named[rng.below(8)]),
+    )
+  })
+
+  reports = [codes, codes[..10] + codes[10..].filter(code => named.has(code))].map(declared => {
+    places = ["from", "to", "via"].map(name => Field.categories(name, declared))
+    Table.new(places + [Field.numbers("weight", 0, 9_999)], rows).generate()
+  })
+
+  expect reports[0] == reports[1]
+}
