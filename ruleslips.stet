@@ -10,6 +10,7 @@ import ./src/regions { Region }
 import ./src/reports
 import ./src/rules { Rule, fit, outcome_of }
 import ./src/slips { can_describe, can_make, likely_slips, slipped }
+import ./src/stand_ins { with_stand_ins }
 import ./src/trimming { trim }
 import ./src/written
 
@@ -154,7 +155,7 @@ pub fn Table.generate(self, own: [Case] = []) -> Report fails CaseProblem uses n
     if case.expected != @outcome(case.input) { fail :wrong_outcome(at) }
   }
 
-  var report = catch_slips(@rules, @inputs, own)
+  var report = catch_slips(@rules, with_stand_ins(@inputs, @rules), own)
   trim(edit report, @rules, own.size)
   report
 }
