@@ -65,7 +65,7 @@ They're made one at a time.
 
 ## What's proved
 Of a table as you write it:
-- A field has just the values that you declare. `at_least`, `at_most`, `between` and `one_of` mean what they say, with every bound inclusive, and a row needs all of its conditions.
+- A field has just the values that you declare. `at_least`, `at_most`, `between` and `one_of` mean what they say, with every bound inclusive, and a row needs all of its conditions. A row keeps each condition as you wrote it, even a redundant one, and in order, with the lower end of a `between` first.
 - An input's outcome is that of the first row that matches, or none if no row does.
 - `Table.new` accepts every table that has none of the problems above, and refuses every other. A refusal gives a problem that the table really has, with its field, or its row and the name at fault.
 - `slips()` lists each slip of the kinds above once, and no other. `with_slip` makes just that change.
@@ -96,7 +96,7 @@ The table's own slips, and the cases in its reports, are proved to pass these ch
 
 ### Only tested
 - The wording of descriptions and failures.
-- The order of the slips and of the generated cases, and that `between` counts its lower end as the first of its two conditions.
+- The order of the slips and of the generated cases.
 - Which values a case gets when several would do.
 
 The tests also compare reports with a model that tries every slip on every input of a small table. Its tables have up to four fields, with negative domains, domains of one value, several category fields and the ends of Int. In a domain that's too wide to list, it tries the ends and the numbers near each threshold.

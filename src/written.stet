@@ -42,7 +42,7 @@ pub fn Row.new(outcome: Str) -> Row {
 }
 
 pub fn Row.at_least(take self, field: Str, low: Int) -> Row {
-  claim result.extends(old self, field, 1)
+  claim result.extends(old self, field, [:at_least(low)])
   claim every input: NamedInput {
     result.matches(input)
       == ((old self).matches(input) and input.value(field) is some(:number(n)) and low <= n)
@@ -52,7 +52,7 @@ pub fn Row.at_least(take self, field: Str, low: Int) -> Row {
 }
 
 pub fn Row.at_most(take self, field: Str, high: Int) -> Row {
-  claim result.extends(old self, field, 1)
+  claim result.extends(old self, field, [:at_most(high)])
   claim every input: NamedInput {
     result.matches(input)
       == ((old self).matches(input) and input.value(field) is some(:number(n)) and n <= high)
@@ -63,7 +63,7 @@ pub fn Row.at_most(take self, field: Str, high: Int) -> Row {
 
 // Adds two conditions, since each end can slip by itself. Both ends are inclusive.
 pub fn Row.between(take self, field: Str, low: Int, high: Int) -> Row {
-  claim result.extends(old self, field, 2)
+  claim result.extends(old self, field, [:at_least(low), :at_most(high)])
   claim every input: NamedInput {
     result.matches(input)
       == ((old self).matches(input) and input.value(field) is some(:number(n)) and low <= n <= high)
@@ -73,7 +73,11 @@ pub fn Row.between(take self, field: Str, low: Int, high: Int) -> Row {
 }
 
 pub fn Row.one_of(take self, field: Str, names: [Text]) -> Row {
-  claim result.extends(old self, field, 1)
+  claim result.conditions.last() is some(last)
+    and result.extends(old self, field, [last.test])
+    and last.test is :one_of(listed)
+    and every name: Text { listed.has(name) == names.has(name) }
+
   claim every input: NamedInput {
     result.matches(input)
       == ((old self).matches(input)
@@ -102,12 +106,16 @@ spec fn Row.matches(self, input: NamedInput) -> Bool {
   }
 }
 
-// Whether a row is `before` with `count` more conditions, all on one field.
-spec fn Row.extends(self, before: Row, field: Str, count: Int) -> Bool {
+// Whether a row is `before` with these tests of one field added, in order. Matching the right
+// inputs isn't enough, since a slip can bring to life a condition that the others make redundant.
+spec fn Row.extends(self, before: Row, field: Str, tests: [Test]) -> Bool {
+  kept = before.conditions.size
   @outcome == before.outcome
-    and @conditions.size == before.conditions.size + count
-    and identical(@conditions[..before.conditions.size], before.conditions)
-    and every at in before.conditions.size..@conditions.size { @conditions[at].field == field }
+    and @conditions.size == kept + tests.size
+    and identical(@conditions[..kept], before.conditions)
+    and every at, test in tests {
+      @conditions[kept + at].field == field and identical(@conditions[kept + at].test, test)
+    }
 }
 
 // The outcome of the first row that matches, or none if no row does.
