@@ -32,6 +32,8 @@ pub type CaseProblem = outside_domains(Size) | wrong_outcome(Size)
 
 CaseProblem is Shown {
   fn text(self) -> Text {
+    claim never panics
+
     match self {
       :outside_domains(at) => "case {at + 1} doesn't have one value from each field's domain"
       :wrong_outcome(at) => "case {at + 1} expects an outcome that the table doesn't give"
@@ -82,7 +84,11 @@ pub fn Table.new(fields: [Field], rows: [Row]) -> Table fails TableProblem uses 
 }
 
 // Whether an input has a value for each field, and each is within its field's domain.
-pub fn Table.allows(self, input: [Value]) -> Bool { @inputs.has(input) }
+pub fn Table.allows(self, input: [Value]) -> Bool {
+  claim never panics
+
+  @inputs.has(input)
+}
 
 // Returns the outcome of the first row that matches, or none if no row does.
 pub fn Table.outcome(self, input: [Value]) -> Text? {

@@ -10,6 +10,7 @@ type Values = numbers(Int, Int) | categories(List<Text>)
 
 // A field that holds an integer from low to high, inclusive.
 pub fn Field.numbers(name: Str, low: Int, high: Int) -> Field {
+  claim never panics
   claim result.name == name
   claim every value: Value {
     result.allows(value) == (value is :number(n) and low <= n <= high)
@@ -20,6 +21,7 @@ pub fn Field.numbers(name: Str, low: Int, high: Int) -> Field {
 
 // A field that holds one of the given names.
 pub fn Field.categories(name: Str, names: [Text]) -> Field {
+  claim never panics
   claim result.name == name
   claim every value: Value {
     result.allows(value) == (value is :category(one) and names.has(one))
@@ -35,6 +37,7 @@ type NamedCondition { field: Text, test: Test }
 
 // A row with no conditions yet, which matches every input.
 pub fn Row.new(outcome: Str) -> Row {
+  claim never panics
   claim result.outcome == outcome and result.conditions.is_empty()
   claim every input: NamedInput { result.matches(input) }
 
@@ -42,6 +45,7 @@ pub fn Row.new(outcome: Str) -> Row {
 }
 
 pub fn Row.at_least(take self, field: Str, low: Int) -> Row {
+  claim never panics
   claim result.extends(old self, field, [:at_least(low)])
   claim every input: NamedInput {
     result.matches(input)
@@ -52,6 +56,7 @@ pub fn Row.at_least(take self, field: Str, low: Int) -> Row {
 }
 
 pub fn Row.at_most(take self, field: Str, high: Int) -> Row {
+  claim never panics
   claim result.extends(old self, field, [:at_most(high)])
   claim every input: NamedInput {
     result.matches(input)
@@ -63,6 +68,7 @@ pub fn Row.at_most(take self, field: Str, high: Int) -> Row {
 
 // Adds two conditions, since each end can slip by itself. Both ends are inclusive.
 pub fn Row.between(take self, field: Str, low: Int, high: Int) -> Row {
+  claim never panics
   claim result.extends(old self, field, [:at_least(low), :at_most(high)])
   claim every input: NamedInput {
     result.matches(input)
@@ -73,6 +79,7 @@ pub fn Row.between(take self, field: Str, low: Int, high: Int) -> Row {
 }
 
 pub fn Row.one_of(take self, field: Str, names: [Text]) -> Row {
+  claim never panics
   claim result.conditions.last() is some(last)
     and result.extends(old self, field, [last.test])
     and last.test is :one_of(listed)
@@ -133,6 +140,8 @@ pub type TableProblem =
 
 TableProblem is Shown {
   fn text(self) -> Text {
+    claim never panics
+
     match self {
       :repeated_field(field) => "the field {field} is declared twice"
       :empty_domain(field) => "the field {field} has no values"
