@@ -53,13 +53,15 @@ pub fn Table.new(fields: [Field], rows: [Row]) -> Table fails TableProblem uses 
   claim succeeds == (written.are_valid_fields(fields) and every row in rows { row.suits(fields) })
   claim if fails problem { problem.is_in(fields, rows) }
 
-  // Its inputs are the ones that its fields allow.
+  // Its inputs are the ones that its fields allow, and it knows the fields by their names.
   claim if succeeds {
     every input: List<Value> {
       result.allows(input)
         == (input.size == fields.size and every at, field in fields { field.allows(input[at]) })
     }
   }
+
+  claim if succeeds { result.field_names == fields.map(field => field.name) }
 
   // The table gives what its rows say.
   claim if succeeds {
@@ -187,6 +189,7 @@ pub fn Table.with_slip(self, slip: Slip) -> Table {
   claim never panics
   claim slips.is_slipped(result.rules, @rules, slip)
   claim every input: List<Value> { result.allows(input) == @allows(input) }
+  claim result.field_names == @field_names
 
   Table { field_names: @field_names, inputs: @inputs, rules: slipped(@rules, slip) }
 }

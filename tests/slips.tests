@@ -1,4 +1,4 @@
-import ruleslips { Field, Place, Row, Table }
+import ruleslips { Case, Field, Place, Row, Table }
 import ./samples { fare_fields, fares, rider }
 
 fn slips_in_words(table: Table) -> List<Text> {
@@ -58,4 +58,11 @@ test "each kind of slip changes the table as its name says" {
   expect table.with_slip(:dropped_category(passes, "staff")).outcome(rider(20, "staff")) == "full"
   expect table.with_slip(:dropped_row(2)).outcome(rider(30, "none")) is none
   expect table.with_slip(:swapped_rows(0, 2)).outcome(rider(3, "none")) == "full"
+}
+
+test "a table with a slip made still describes its cases and slips by the fields' names" {
+  table = fares().with_slip(:dropped_row(0))
+  expect table.describe_case(Case { input: rider(4, "none"), expected: "full" })
+    == "age = 4, pass = none -> full"
+  expect slips_in_words(table)[0] == "row 1: age >= 16 shifted to 15"
 }
