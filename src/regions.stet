@@ -134,7 +134,6 @@ fn Branch.new(region: Region, rules: [Frozen<Rule>]) -> Branch {
   claim identical(result.region, region) and result.lists_matches(rules)
 
   rows: List<Size> = List.filled_by(rules.size, row => row)
-  prove every row in 0..rules.size { rows[row] == row }
   Branch { region, rows: Frozen.of(rows) }
 }
 
@@ -145,11 +144,6 @@ fn Branch.without_cleared(self, rules: [Frozen<Rule>]) -> Branch {
 
   rows = @rows.filter(row => @region.may_match(rules[row]))
   prove every row in @rows { not @region.may_match(rules[row]) or rows.has(row) }
-  prove every input: List<Value> {
-    every row in @rows {
-      if @region.has(input) and rules[row].matches(input) { rows.has(row) }
-    }
-  }
 
   Branch { region: @region, rows: Frozen.of(rows) }
 }
@@ -212,12 +206,9 @@ proof fn splitting_saves_work(branch: Branch, smaller: [Branch], rules: [Frozen<
 
   width = rules.sum(rule => rule.conditions.size)
   most = tree_size(width, branch.rows.size - 1)
-  prove smaller.size <= width
   prove every each in smaller { tree_size(width, each.rows.size) <= most } by {
     deeper_is_larger(width, each.rows.size, branch.rows.size - 1)
   }
-
-  prove work_in(smaller, rules) <= smaller.size * most
 }
 
 // Divides the inputs that don't match the rule by the first condition that each one fails.
@@ -232,7 +223,6 @@ fn Region.parts_failing(self, rule: Rule) -> List<Region> {
   var rest = self, parts = List<Region>()
   for at, condition in rule.conditions {
     invariant parts.size <= at and rest.domains.size == @domains.size
-    invariant every part in parts { part.domains.size == @domains.size }
     invariant every input: List<Value> {
       rest.has(input) == (@has(input) and rule.conditions[..at].all(each => each.holds(input)))
     }

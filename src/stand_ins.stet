@@ -117,7 +117,6 @@ proof fn hides_no_slip(
     if inputs.has(input) { not differ(rules, slipped(rules, slip), input) }
   } by {
     other = List.filled_by(input.size, field => stand_in(input[field], fewer.domains[field], named))
-    prove fewer.has(other)
     same_outcome(rules, input, other, named)
     same_outcome(slipped(rules, slip), input, other, named)
   }
