@@ -87,7 +87,9 @@ spec fn stands_in_for(short: Domain, long: Domain, named: Set<Text>) -> Bool {
   }
 }
 
+// The lemmas require lists that code can hold, since an importer's proof doesn't assume that.
 proof fn same_outcome(rules: [Frozen<Rule>], ours: [Value], theirs: [Value], named: Set<Text>) {
+  require rules.size <= Size.max_items() and ours.size <= Size.max_items()
   require name_only(rules, named) and ours.size == theirs.size
   require every field, value in ours { are_alike(value, theirs[field], named) }
   claim outcome_of(rules, ours) == outcome_of(rules, theirs)
@@ -96,6 +98,7 @@ proof fn same_outcome(rules: [Frozen<Rule>], ours: [Value], theirs: [Value], nam
 }
 
 proof fn slip_names_no_more(rules: [Frozen<Rule>], slip: Slip, named: Set<Text>) {
+  require rules.size <= Size.max_items()
   require name_only(rules, named) and can_make(slip, rules)
   claim name_only(slipped(rules, slip), named)
 }
@@ -107,6 +110,7 @@ proof fn hides_no_slip(
   fewer: Region,
   named: Set<Text>,
 ) {
+  require rules.size <= Size.max_items()
   require name_only(rules, named) and fewer.domains.size == inputs.domains.size
   require every field, long in inputs.domains { stands_in_for(fewer.domains[field], long, named) }
   require is_harmless(slip, rules, fewer)
