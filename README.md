@@ -84,7 +84,7 @@ In a program that adds the package, `stet prove` repeats some of these proofs. T
 
 ### Where the proofs stop
 - **Time and memory.** That a call ends doesn't mean that it ends soon. See Speed.
-- **The number of cases.** None is spare, but the set may not be the smallest possible.
+- **The number of cases.** None is spare, but the set may not be the smallest possible. Of 200 small random tables, two thirds got the fewest possible, and the total was 5% over.
 
 ### Checked on every call
 These are mistakes in the calling program, and each is a panic:
@@ -98,8 +98,13 @@ The table's own slips, and the cases in its reports, are proved to pass these ch
 - The wording of descriptions and failures.
 - The order of the slips and of the generated cases.
 - Which values a case gets when several would do.
+- That the search stays quick when unrelated rows are mixed in with rows that cover every input, and when a field has 40,000 categories.
 
 The tests also compare reports with a model that tries every slip on every input of a small table. Its tables have up to four fields, with negative domains, domains of one value, several category fields and the ends of Int. In a domain that's too wide to list, it tries the ends and the numbers near each threshold.
 
 ## Speed
-The width of a range doesn't matter, but the number of rows does, since every pair is swapped. In test/large.stet, a table of 100 rows takes under half a second, one of 300 takes up to 4 seconds, and one of 1,000 takes up to about 100 seconds and 100 MB. Whether earlier rows hide a slip is as hard a question as satisfiability, and the search never gives up, so a table with many dozens of tangled fields can take far longer.
+The width of a range doesn't matter, and nor do categories that no row names. The number of rows does, since every pair is swapped. In test/large.stet, a table of 100 rows takes under half a second, one of 300 takes up to 4 seconds, and one of 1,000 takes up to about 100 seconds and 100 MB.
+
+A long list costs time too, since each of its categories needs a case. A list of 2,000 takes about a second, and one of 10,000 about 40 seconds.
+
+Whether earlier rows hide a slip is as hard a question as satisfiability, and the search never gives up. 300 random rows over 70 yes-or-no fields take about 40 seconds, and a more tangled table can take far longer.
