@@ -1,4 +1,4 @@
-import ruleslips { Case, Row, Table, Value }
+import ruleslips { Case, Field, Row, Table, Value }
 import ./samples { fares, rider }
 
 fn in_words(input: [Value], expected: Text?) -> Text {
@@ -37,4 +37,21 @@ test "values past the last field are shown as extra, in order" {
 
 test "the expected outcome is shown as it's given, even if the table gives another" {
   expect in_words(rider(2, "none"), "Gratis") == "age = 2, pass = none -> Gratis"
+}
+
+type FieldCount = Size where it <= 3
+
+test "any case is described value by value, in order" (count: FieldCount, case: Case) {
+  fields = [Field.numbers("a", 0, 9), Field.categories("b", ["x", ""]), Field.numbers("c", -1, 1)]
+  var unused = fields[..count].map(field => field.name).reversed(), parts = List<Text>()
+  for value in case.input {
+    label = unused.pop() else "(extra)"
+    if value is :number(n) { parts.push("{label} = {n}") }
+    if value is :category(name) { parts.push("{label} = {name}") }
+  }
+
+  for label in reverse unused { parts.push("{label} = (missing)") }
+
+  expect Table.new(fields[..count], []).describe_case(case)
+    == parts.join(", ") + " -> " + (case.expected else "(no row matches)")
 }
