@@ -45,7 +45,8 @@ An input is a list with a `:number(n)` or a `:category(name)` for each field, in
 | `allows(input)` | Says whether an input is within the domains. |
 | `outcome(input)` | Returns the outcome of an input that's allowed. |
 | `slips()`, `with_slip(slip)` | List the slips that are tried, and return the table with one of them made. |
-| `describe_case(case)`, `describe_slip(slip)` | Put one into words. Words count rows from 1, and data counts from 0. |
+| `describe_slip(slip)` | Puts a slip into words. Words count rows from 1, and data counts from 0. |
+| `describe_case(case)` | Puts any case into words, even one that `generate` refuses. Values go with the fields by position, and they and the expected outcome are shown as they're given. A field with no value is `pass = (missing)`, and each value past the last field is `(extra) = 7`. |
 
 A report has:
 - `cases`: yours, and then the generated ones, each with its `input` and `expected` outcome.
@@ -69,6 +70,7 @@ Of a table as you write it:
 - An input's outcome is that of the first row that matches, or none if no row does.
 - `Table.new` accepts every table that has none of the problems above, and refuses every other. A refusal gives a problem that the table really has, with its field, or its row and the name at fault.
 - `slips()` lists each slip of the kinds above once, and no other. `with_slip` makes just that change.
+- `describe_case` accepts any case, right or wrong, and each of its values appears somewhere in the words.
 
 Of `generate`, for every table:
 - It fails only if one of your cases is wrong, and then names the first such case and the right reason. Otherwise your cases come back first, unchanged and in order.
@@ -88,14 +90,14 @@ In a program that adds the package, `stet prove` repeats some of these proofs. T
 
 ### Checked on every call
 These are mistakes in the calling program, and each is a panic:
-- Giving `outcome` or `describe_case` an input that the table doesn't allow.
+- Giving `outcome` an input that the table doesn't allow.
 - Giving `with_slip` a slip whose row or condition the table lacks, or that doesn't suit that condition's kind.
 - Giving `describe_slip` a slip whose condition the table lacks.
 
 The table's own slips, and the cases in its reports, are proved to pass these checks.
 
 ### Only tested
-- The wording of descriptions and failures.
+- The wording of descriptions and failures, including which field a value is shown with.
 - The order of the slips and of the generated cases.
 - Which values a case gets when several would do.
 - That the search stays quick when unrelated rows are mixed in with rows that cover every input, and when a field has 40,000 categories.

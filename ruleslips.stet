@@ -202,15 +202,19 @@ pub fn Table.describe_slip(self, slip: Slip) -> Text {
   slips.describe(slip, @rules, @field_names)
 }
 
-// Puts one of this table's cases into words, as in "age = 4, pass = staff -> free".
+// Puts any case into words, as in "age = 4, pass = staff -> free". It needn't be right for the
+// table, so one that `generate` has refused can be shown too.
 pub fn Table.describe_case(self, case: Case) -> Text {
-  require @allows(case.input)
   claim never panics
 
-  values = List.filled_by(@field_names.size, field => match case.input[field] {
-    :number(n) => "{@field_names[field]} = {n}"
-    :category(name) => "{@field_names[field]} = {name}"
+  parts = List.filled_by(max(@field_names.size, case.input.size), at => {
+    label = @field_names.get(at) else "(extra)"
+    match case.input.get(at) {
+      some(:number(n)) => "{label} = {n}"
+      some(:category(name)) => "{label} = {name}"
+      none => "{label} = (missing)"
+    }
   })
 
-  "{values.join(", ")} -> {case.expected else "(no row matches)"}"
+  "{parts.join(", ")} -> {case.expected else "(no row matches)"}"
 }
