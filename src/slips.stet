@@ -195,7 +195,7 @@ pub fn slipped(rules: [Frozen<Rule>], slip: Slip) -> List<Frozen<Rule>> {
   changed
 }
 
-// What each slip does to a table.
+// What each slip does to a table. It's never true of a slip that names something the table lacks.
 pub spec fn is_slipped(wrong: [Frozen<Rule>], right: [Frozen<Rule>], slip: Slip) -> Bool {
   match slip {
     :dropped_row(row) => row < right.size and identical(wrong, right.without(row))
@@ -228,7 +228,8 @@ spec fn is_slipped_test(wrong: Test, right: Test, slip: Slip) -> Bool {
   match (slip, right) {
     (:shifted_threshold(_, to), :at_least(_)) => wrong == :at_least(to)
     (:shifted_threshold(_, to), :at_most(_)) => wrong == :at_most(to)
-    (:dropped_category(_, dropped), :one_of(names)) => wrong is :one_of(left)
+    (:dropped_category(_, dropped), :one_of(names)) => names.has(dropped)
+      and wrong is :one_of(left)
       and every name: Text { left.has(name) == (names.has(name) and name != dropped) }
     else => false
   }

@@ -1,6 +1,7 @@
 // Draws tables of several kinds, and compares each one's report with the model's.
 
 import random
+import ruleslips { Place, Slip }
 import ./model { Axis, Check, Line, Point, around, expect_rules_hold, points_to_try }
 
 type Color = red | green | blue
@@ -62,6 +63,24 @@ test "the rules hold for a table of overlapping rows" (seed: u32) {
   var rng = random.new(seed)
   lines = List.filled_by(2 + rng.below(9), _ => narrow_line(edit rng))
   expect_rules_hold(grid(), lines, some_points(edit rng, grid(), lines))
+}
+
+// It may name a row, a condition or a category that a table of up to four narrow lines lacks.
+fn hand_made_slip(edit rng: random.Rng) -> Slip {
+  place = Place { row: rng.below(5), condition: rng.below(5) }
+  match rng.below(10) {
+    0 => :dropped_row(place.row)
+    1 => :dropped_condition(place)
+    2 | 3 => :swapped_rows(place.row, rng.below(5))
+    4 | 5 => :shifted_threshold(place, rng.below(9) - 2)
+    else => :dropped_category(place, pick(edit rng, ["red", "green", "blue", "Red", ""]))
+  }
+}
+
+test "a hand-made slip is made and described if it's the table's, and else neither" (seed: u32) {
+  var rng = random.new(seed)
+  lines = List.filled_by(rng.below(5), _ => narrow_line(edit rng))
+  model.expect_slips_are_checked(grid(), lines, List.filled_by(30, _ => hand_made_slip(edit rng)))
 }
 
 const lowest = Int.min_value()

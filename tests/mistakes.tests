@@ -2,15 +2,8 @@
 // mistakes.
 
 import ruleslips { Place, Slip, Table }
-import sim
-import tasks
+import ./panics { panics }
 import ./samples { fares, rider }
-
-fn panics(call: concurrent fn()) -> Bool {
-  sim.allow_panics(1)
-  tasks.isolated(call) catch stop { return stop.reason is :panic }
-  false
-}
 
 const infants = Place { row: 0, condition: 0 }
 const oldest = Place { row: 1, condition: 1 }

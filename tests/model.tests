@@ -2,6 +2,7 @@
 // it finds. It's written from the spec, and shares no code with the package.
 
 import ruleslips { Case, Field, Place, Row, Slip, Table, Value }
+import ./panics { panics }
 
 // A field is known by its position, and an Axis is its domain.
 pub type Axis = numbers(Int, Int) | categories(List<Text>)
@@ -106,6 +107,35 @@ fn mistakes(lines: [Line]) -> Map<Slip, List<Line>> {
   tables
 }
 
+// Returns the table that any slip leaves, likely or not, or none if the slip isn't this table's.
+fn with_any_slip(lines: [Line], slip: Slip) -> List<Line>? {
+  match slip {
+    :shifted_threshold(place, to) => match try check_at(lines, place) {
+      :floor(field, _) => with_check(lines, place, :floor(field, to))
+      :ceiling(field, _) => with_check(lines, place, :ceiling(field, to))
+      :among(_, _) => none
+    }
+    :dropped_category(place, name) => {
+      :among(field, names) = try check_at(lines, place) else return none
+      rest = names.filter(other => other != name)
+      if rest == names { none } else { with_check(lines, place, :among(field, rest)) }
+    }
+    :dropped_condition(place) => check_at(lines, place).map(_ => with_check(lines, place, none))
+    :dropped_row(row) => lines.get(row).map(_ => lines[..row] + lines[row + 1..])
+    :swapped_rows(a, b) => {
+      (first, second) = (try lines.get(a), try lines.get(b))
+      var changed = copy lines
+      changed[a] = second
+      changed[b] = first
+      changed
+    }
+  }
+}
+
+fn check_at(lines: [Line], place: Place) -> Check? {
+  (try lines.get(place.row)).checks.get(place.condition)
+}
+
 fn real_table(axes: [Axis], lines: [Line]) -> Table {
   fields = List.filled_by(axes.size, field => match axes[field] {
     :numbers(low, high) => Field.numbers("field {field}", low, high)
@@ -156,4 +186,18 @@ pub fn expect_rules_hold(axes: [Axis], lines: [Line], own_points: [Point]) {
   catchers =
     wrong.map((_, other) => points.filter(point => decide(other, point) != decide(lines, point)))
   for point in points[own.size..] { expect catchers.has([point]) }
+}
+
+// Tries each slip on the table that those before it have left.
+pub fn expect_slips_are_checked(axes: [Axis], start: [Line], slips: [Slip]) {
+  var lines = copy start, table = real_table(axes, start)
+  for slip in slips {
+    wrong = with_any_slip(lines, slip)
+    expect panics(() => _ = table.with_slip(slip)) == (wrong is none)
+    expect panics(() => _ = table.describe_slip(slip)) == (wrong is none)
+
+    lines = wrong else continue
+    table = table.with_slip(slip)
+    for point in points_to_try(axes, lines) { expect table.outcome(point) == decide(lines, point) }
+  }
 }
