@@ -3,7 +3,6 @@
 ## Open questions about the spec
 - **What if one of the user's own cases is wrong for the table?** The spec says that own cases are kept, and that returned cases come with expected outcomes. If a case expects something other than what the table gives, or its input is outside the domains, both can't hold. `generate` then fails and names the case, and doesn't drop or correct it.
 - **Which slips are "likely"?** The spec names shifted thresholds, dropped conditions and swapped rows. A threshold is shifted by one, in each direction, and any two rows may be swapped, not just neighbors. Leaving one category out of a list, and leaving out a whole row, count as kinds of dropping too. Without the last, a row that matters might have no case at all.
-- **Should a slip that isn't the table's be a panic?** The spec doesn't say. The checks on a hand-made slip are loose: `with_slip` changes nothing if it drops a category that isn't in the list, and `describe_slip` words a row that the table lacks. They could accept only what `slips()` lists.
 
 ## Rules that must always hold
 1. If a slip is listed as caught, one of my returned cases gets a different outcome when that slip is made.
@@ -17,6 +16,7 @@
 9. A table or a case of mine is refused only if something is wrong with it, and the refusal says what and where.
 10. Any table that's accepted gets its report, with no panic, if there's enough time and memory.
 11. I can put any case into words, right or wrong, and every value that I gave appears in them.
+12. A slip can be made exactly when it can be described, and every slip that the table lists can be both.
 
 ## Other rules
 - The same table and own cases always give the same report.

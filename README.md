@@ -44,7 +44,8 @@ An input is a list with a `:number(n)` or a `:category(name)` for each field, in
 | `generate(own)` | Returns a `Report`. `own` is optional. Fails with a `CaseProblem` if one of those cases is outside the domains, or expects an outcome that the table doesn't give. |
 | `allows(input)` | Says whether an input is within the domains. |
 | `outcome(input)` | Returns the outcome of an input that's allowed. |
-| `slips()`, `with_slip(slip)` | List the slips that are tried, and return the table with one of them made. |
+| `slips()` | Lists the slips that are tried. |
+| `with_slip(slip)` | Returns the table with a slip made. |
 | `describe_slip(slip)` | Puts a slip into words. Words count rows from 1, and data counts from 0. |
 | `describe_case(case)` | Puts any case into words, even one that `generate` refuses. Values go with the fields by position, and they and the expected outcome are shown as they're given. A field with no value is `pass = (missing)`, and each value past the last field is `(extra) = 7`. |
 
@@ -64,12 +65,15 @@ They're made one at a time.
 | `dropped_row` | A row is left out. |
 | `swapped_rows` | Any two rows change places. |
 
+`with_slip` and `describe_slip` also take a slip that you make by hand, so long as it's the table's (see "Checked on every call"). It needn't be one that `slips()` lists. You can shift a bound by any amount, swap rows in either order or a row with itself, and drop a list's only category.
+
 ## What's proved
 Of a table as you write it:
 - A field has just the values that you declare. `at_least`, `at_most`, `between` and `one_of` mean what they say, with every bound inclusive, and a row needs all of its conditions. A row keeps each condition as you wrote it, even a redundant one, and in order, with the lower end of a `between` first.
 - An input's outcome is that of the first row that matches, or none if no row does.
 - `Table.new` accepts every table that has none of the problems above, and refuses every other. A refusal gives a problem that the table really has, with its field, or its row and the name at fault.
 - `slips()` lists each slip of the kinds above once, and no other. `with_slip` makes just that change.
+- `with_slip` and `describe_slip` accept just the same slips. That includes every slip that `slips()` lists, and none that isn't the table's.
 - `describe_case` accepts any case, right or wrong, and each of its values appears somewhere in the words.
 
 Of `generate`, for every table:
@@ -91,13 +95,13 @@ In a program that adds the package, `stet prove` repeats some of these proofs. T
 ### Checked on every call
 These are mistakes in the calling program, and each is a panic:
 - Giving `outcome` an input that the table doesn't allow.
-- Giving `with_slip` a slip whose row or condition the table lacks, or that doesn't suit that condition's kind.
-- Giving `describe_slip` a slip whose condition the table lacks.
+- Giving `with_slip` or `describe_slip` a slip that isn't the table's. That's one that names a row or a condition that the table lacks, shifts a condition that isn't a bound, or drops a category from anything but a list that has it.
 
-The table's own slips, and the cases in its reports, are proved to pass these checks.
+The slips that a table lists, and the cases in its reports, are proved to pass these checks.
 
 ### Only tested
 - The wording of descriptions and failures, including which field a value is shown with.
+- That a hand-made slip which is the table's is accepted, when `slips()` doesn't list it.
 - The order of the slips and of the generated cases.
 - Which values a case gets when several would do.
 - That the search stays quick when unrelated rows are mixed in with rows that cover every input, and when a field has 40,000 categories.

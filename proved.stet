@@ -16,32 +16,31 @@ pub fn describe_any_case(table: Table, case: Case) -> Text {
   table.describe_case(case)
 }
 
-// A slip can be made exactly when it can be described. So in either order, only the first of the
-// two calls may panic.
-pub fn describe_then_make(table: Table, slip: Slip) {
-  claim never panics except [describe_or_panic]
+// A slip can be made exactly when it can be described. If the table accepts it, both calls return,
+// and if either call returns, the table accepts it.
+pub fn make_and_describe(table: Table, slip: Slip) {
+  proved require table.accepts(slip)
+  claim never panics
 
-  describe_or_panic(table, slip)
   _ = table.with_slip(slip)
-}
-
-pub fn make_then_describe(table: Table, slip: Slip) {
-  claim never panics except [make_or_panic]
-
-  make_or_panic(table, slip)
   _ = table.describe_slip(slip)
 }
 
-// A broken `require` counts as the caller's panic, so `except` needs a caller to name.
-fn describe_or_panic(table: Table, slip: Slip) { _ = table.describe_slip(slip) }
-fn make_or_panic(table: Table, slip: Slip) { _ = table.with_slip(slip) }
+pub fn make_any_slip(table: Table, slip: Slip) -> Table {
+  claim table.accepts(slip)
+
+  table.with_slip(slip)
+}
+
+pub fn describe_any_slip(table: Table, slip: Slip) -> Text {
+  claim table.accepts(slip)
+
+  table.describe_slip(slip)
+}
 
 // Every slip that a table lists can be both.
 pub fn make_and_describe_listed(table: Table) {
   claim never panics
 
-  for slip in table.slips() {
-    _ = table.with_slip(slip)
-    _ = table.describe_slip(slip)
-  }
+  for slip in table.slips() { make_and_describe(table, slip) }
 }

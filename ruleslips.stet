@@ -9,7 +9,7 @@ import ./src/generation { catch_slips }
 import ./src/regions { Region }
 import ./src/reports
 import ./src/rules { Rule, fit, outcome_of }
-import ./src/slips { can_describe, can_make, likely_slips, slipped }
+import ./src/slips { can_make, likely_slips, slipped }
 import ./src/stand_ins { with_stand_ins }
 import ./src/trimming { trim }
 import ./src/written
@@ -176,14 +176,17 @@ spec fn Table.agrees_with(self, case: Case) -> Bool {
 pub fn Table.slips(self) -> List<Slip> {
   claim every slip: Slip { result.has(slip) == slips.is_likely(slip, @rules) }
   claim result.all_distinct(slip => slip)
-  claim every slip in result { can_make(slip, @rules) and can_describe(slip, @rules) }
+  claim every slip in result { can_make(slip, @rules) }
   claim never panics
 
   likely_slips(@rules)
 }
 
-// Returns the table as it would be with one of its own slips made. A slip from another table may
-// name a row or a condition that this one lacks, which is a panic.
+// Lets proved.stet, which can't see the rules, speak of the slips that the table accepts.
+internal spec fn Table.accepts(self, slip: Slip) -> Bool { can_make(slip, @rules) }
+
+// Returns the table as it would be with a slip made. That needn't be one that `slips` lists, but a
+// slip that names a row, a condition, a bound or a category that isn't there is a panic.
 pub fn Table.with_slip(self, slip: Slip) -> Table {
   require can_make(slip, @rules)
   claim never panics
@@ -194,9 +197,10 @@ pub fn Table.with_slip(self, slip: Slip) -> Table {
   Table { field_names: @field_names, inputs: @inputs, rules: slipped(@rules, slip) }
 }
 
-// Puts one of this table's slips into words, as in "row 2: age >= 16 shifted to 17".
+// Puts a slip into words, as in "row 2: age >= 16 shifted to 17". It accepts just the slips that
+// `with_slip` does.
 pub fn Table.describe_slip(self, slip: Slip) -> Text {
-  require can_describe(slip, @rules)
+  require can_make(slip, @rules)
   claim never panics
 
   slips.describe(slip, @rules, @field_names)

@@ -10,7 +10,7 @@ pub type Slip =
   | dropped_condition(Place)
   | dropped_category(Place, Text)
   | dropped_row(Size)
-  | swapped_rows(Size, Size)  // The earlier row comes first.
+  | swapped_rows(Size, Size)  // In a likely slip, the earlier row comes first.
 
 // The rows above this one are the same with the slip as without it.
 pub fn Slip.first_row(self) -> Size {
@@ -22,12 +22,17 @@ pub fn Slip.first_row(self) -> Size {
   }
 }
 
-// Whether the slip names rows and a condition that the table has, and suits that condition's kind.
+// Whether the table has each row, condition, bound and category that the slip names.
 pub fn can_make(slip: Slip, rules: [Frozen<Rule>]) -> Bool {
   match slip {
     :shifted_threshold(place, _) =>
       has_place(rules, place) and test_at(rules, place) is not :one_of(_)
-    :dropped_category(place, _) => has_place(rules, place) and test_at(rules, place) is :one_of(_)
+
+    // With `has` here, the proofs of `generate` lose sight of the fact that `slipped` returns. The
+    // scan costs little, since making or describing this slip goes through the whole list anyway.
+    :dropped_category(place, name) => has_place(rules, place)
+      and test_at(rules, place) is :one_of(names)
+      and names.any(each => each == name)
     :dropped_condition(place) => has_place(rules, place)
     :dropped_row(row) => row < rules.size
     :swapped_rows(earlier, later) => earlier < rules.size and later < rules.size
@@ -254,18 +259,9 @@ fn without(test: Test, name: Str) -> Test {
   :one_of(names.filter(each => each != name))
 }
 
-// A slip of whole rows is described without looking at them.
-pub fn can_describe(slip: Slip, rules: [Frozen<Rule>]) -> Bool {
-  match slip {
-    :shifted_threshold(place, _) | :dropped_condition(place) | :dropped_category(place, _) =>
-      has_place(rules, place)
-    :dropped_row(_) | :swapped_rows(_, _) => true
-  }
-}
-
 // Says what a slip is in a few words. Rows are counted from 1, as people count them.
 pub fn describe(slip: Slip, rules: [Frozen<Rule>], field_names: [Text]) -> Text {
-  proved require can_describe(slip, rules) and fit(rules, field_names.size)
+  proved require can_make(slip, rules) and fit(rules, field_names.size)
 
   match slip {
     :shifted_threshold(place, to) => "{quote(place, rules, field_names)} shifted to {to}"
