@@ -17,6 +17,7 @@
 10. Any table that's accepted gets its report, with no panic, if there's enough time and memory.
 11. I can put any case into words, right or wrong, and every value that I gave appears in them.
 12. A slip can be made exactly when it can be described, and every slip that the table lists can be both.
+13. I never get an outcome for an input outside my domains.
 
 ## Other rules
 - The same table and own cases always give the same report.

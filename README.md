@@ -70,7 +70,7 @@ They're made one at a time.
 ## What's proved
 Of a table as you write it:
 - A field has just the values that you declare. `at_least`, `at_most`, `between` and `one_of` mean what they say, with every bound inclusive, and a row needs all of its conditions. A row keeps each condition as you wrote it, even a redundant one, and in order, with the lower end of a `between` first.
-- An input's outcome is that of the first row that matches, or none if no row does.
+- An input's outcome is that of the first row that matches, or none if no row does. `outcome` never returns for an input outside the domains.
 - `Table.new` accepts every table that has none of the problems above, and refuses every other. A refusal gives a problem that the table really has, with its field, or its row and the name at fault.
 - `slips()` lists each slip of the kinds above once, and no other. `with_slip` makes just that change.
 - `with_slip` and `describe_slip` accept just the same slips. That includes every slip that `slips()` lists, and none that isn't the table's.
@@ -97,7 +97,7 @@ These are mistakes in the calling program, and each is a panic:
 - Giving `outcome` an input that the table doesn't allow.
 - Giving `with_slip` or `describe_slip` a slip that isn't the table's. That's one that names a row or a condition that the table lacks, shifts a condition that isn't a bound, or drops a category from anything but a list that has it.
 
-The slips that a table lists, and the cases in its reports, are proved to pass these checks.
+The slips that a table lists, and the cases in its reports, are proved to pass these checks. If one of the checks is removed, both a proof in proved.stet and a test in tests/mistakes.tests fail.
 
 ### Only tested
 - The wording of descriptions and failures, including which field a value is shown with.

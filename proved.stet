@@ -1,7 +1,14 @@
 // Rules about which calls are accepted. A function's own claims can't state those, since they only
 // cover the calls that its `require` lets in. The package's users can't import this file.
 
-import ./ruleslips { Case, Slip, Table }
+import ./ruleslips { Case, Slip, Table, Value }
+
+// An input outside the domains never gets an outcome, since the call doesn't return.
+pub fn outcome_of_any_input(table: Table, input: [Value]) -> Text? {
+  claim table.allows(input)
+
+  table.outcome(input)
+}
 
 // Any case can be put into words, right or wrong, and every value that it has appears in them.
 pub fn describe_any_case(table: Table, case: Case) -> Text {

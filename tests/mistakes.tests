@@ -5,6 +5,25 @@ import ruleslips { Place, Slip, Table }
 import ./panics { panics }
 import ./samples { fares, rider }
 
+test "an input outside the domains gets no outcome" {
+  table = fares()
+  input = each(
+    rider(121, "none"),
+    rider(-1, "none"),
+    rider(20, "Student"),
+    rider(20, "staff").reversed(),
+    rider(9, "none") + [:number(7)],
+    [:number(9)],
+    [],
+  )
+
+  expect panics(() => _ = table.outcome(input))
+}
+
+test "an input at the end of a domain gets its outcome" {
+  expect fares().outcome(rider(120, "none")) == "full"
+}
+
 const infants = Place { row: 0, condition: 0 }
 const oldest = Place { row: 1, condition: 1 }
 const passes = Place { row: 1, condition: 2 }
