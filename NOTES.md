@@ -1,9 +1,5 @@
 # Notes
 
-## Open questions about the spec
-- **What if one of the user's own cases is wrong for the table?** The spec says that own cases are kept, and that returned cases come with expected outcomes. If a case expects something other than what the table gives, or its input is outside the domains, both can't hold. `generate` then fails and names the case, and doesn't drop or correct it.
-- **Which slips are "likely"?** The spec names shifted thresholds, dropped conditions and swapped rows. A threshold is shifted by one, in each direction, and any two rows may be swapped, not just neighbors. Leaving one category out of a list, and leaving out a whole row, count as kinds of dropping too. Without the last, a row that matters might have no case at all.
-
 ## Rules that must always hold
 1. If a slip is listed as caught, one of my returned cases gets a different outcome when that slip is made.
 2. If a slip is listed as making no difference, no input within my domains could show it.

@@ -55,7 +55,7 @@ A report has:
 - `harmless`: the slips that make no difference. They often point to a row or a condition that does nothing.
 
 ## The slips
-They're made one at a time.
+These five kinds are the likely slips. They're made one at a time.
 
 | Slip | What goes wrong |
 |-|-|
@@ -113,4 +113,4 @@ The width of a range doesn't matter, and nor do categories that no row names. Th
 
 A long list costs time too, since each of its categories needs a case. A list of 2,000 takes about a second, and one of 10,000 about 40 seconds.
 
-Whether earlier rows hide a slip is as hard a question as satisfiability, and the search never gives up. 300 random rows over 70 yes-or-no fields take about 40 seconds, and a more tangled table can take far longer.
+Whether earlier rows hide a slip is as hard a question as satisfiability, and the search has no limit, since giving up could list a slip as harmless when it isn't. 300 random rows over 70 yes-or-no fields take about 40 seconds, and a more tangled table can take far longer.
