@@ -9,6 +9,7 @@ import ./src/generation { catch_slips }
 import ./src/regions { Region }
 import ./src/reports
 import ./src/rules { Rule, fit, outcome_of }
+import ./src/schemas { Schema }
 import ./src/slips { can_make, likely_slips, slipped }
 import ./src/stand_ins { with_stand_ins }
 import ./src/trimming { trim }
@@ -22,6 +23,7 @@ pub type Place = slips.Place
 pub type Case = reports.Case
 pub type Catch = reports.Catch
 pub type Report = reports.Report
+pub type FieldProblem = schemas.FieldProblem
 
 // An input is a list with a Value for each field, in the order that the fields were declared.
 pub type Value = rules.Value
@@ -39,6 +41,11 @@ CaseProblem is Shown {
       :wrong_outcome(at) => "case {at + 1} expects an outcome that the table doesn't give"
     }
   }
+}
+
+// What an edit does to a table.
+pub data EditReport {
+  narrowed_fields: List<Text>,  // These no longer allow some value that they did.
 }
 
 // Rows that have been checked against their fields.
@@ -171,6 +178,15 @@ pub fn Table.generate(self, own: [Case] = []) -> Report fails CaseProblem uses n
 spec fn Table.agrees_with(self, case: Case) -> Bool {
   @allows(case.input) and case.expected == @outcome(case.input)
 }
+
+// Says what would change if this table were replaced by `edited`. Fields are matched by name.
+pub fn Table.compare(self, edited: Table) -> EditReport fails FieldProblem uses nothing {
+  (before, after) = (@schema(), edited.schema())
+  positions = schemas.positions_of(before, after)
+  EditReport { narrowed_fields: schemas.narrowed_fields(before, after, positions) }
+}
+
+fn Table.schema(self) -> Schema { Schema { names: @field_names, inputs: @inputs } }
 
 // Returns every slip that's tried on this table.
 pub fn Table.slips(self) -> List<Slip> {

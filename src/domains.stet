@@ -15,6 +15,14 @@ pub fn Domain.has(self, value: Value) -> Bool {
   }
 }
 
+pub fn Domain.has_all(self, other: Domain) -> Bool {
+  match (self, other) {
+    (:numbers(ours), :numbers(theirs)) => ours.low <= theirs.low and theirs.high <= ours.high
+    (:categories(ours), :categories(theirs)) => ours.names.has_all(theirs.names)
+    else => false
+  }
+}
+
 // Returns one of the values. Of numbers, the one nearest to zero is the easiest to read.
 pub fn Domain.sample(self) -> Value {
   claim @has(result)
