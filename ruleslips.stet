@@ -5,6 +5,7 @@ pub module
 must only panic explicitly
 must terminate
 
+import ./src/carrying { carry }
 import ./src/generation { catch_slips }
 import ./src/regions { Region }
 import ./src/reports
@@ -23,6 +24,7 @@ pub type Place = slips.Place
 pub type Case = reports.Case
 pub type Catch = reports.Catch
 pub type Report = reports.Report
+pub type Fate = carrying.Fate
 pub type FieldProblem = schemas.FieldProblem
 
 // An input is a list with a Value for each field, in the order that the fields were declared.
@@ -46,6 +48,8 @@ CaseProblem is Shown {
 // What an edit does to a table.
 pub data EditReport {
   narrowed_fields: List<Text>,  // These no longer allow some value that they did.
+  fates: List<Fate>,  // There's one for each saved case, in order.
+  report: Report,  // It's for the new table, and its own cases are those that weren't retired.
 }
 
 // Rows that have been checked against their fields.
@@ -165,25 +169,38 @@ pub fn Table.generate(self, own: [Case] = []) -> Report fails CaseProblem uses n
     }
   }
 
-  for at, case in own {
-    if not @allows(case.input) { fail :outside_domains(at) }
-    if case.expected != @outcome(case.input) { fail :wrong_outcome(at) }
-  }
-
+  @check_cases(own)
   var report = catch_slips(@rules, with_stand_ins(@inputs, @rules), own)
   trim(edit report, @rules, own.size)
   report
+}
+
+fn Table.check_cases(self, cases: [Case]) fails CaseProblem {
+  for at, case in cases {
+    if not @allows(case.input) { fail :outside_domains(at) }
+    if case.expected != @outcome(case.input) { fail :wrong_outcome(at) }
+  }
 }
 
 spec fn Table.agrees_with(self, case: Case) -> Bool {
   @allows(case.input) and case.expected == @outcome(case.input)
 }
 
-// Says what would change if this table were replaced by `edited`. Fields are matched by name.
-pub fn Table.compare(self, edited: Table) -> EditReport fails FieldProblem uses nothing {
+// Says what would change if this table were replaced by `edited`, and carries over the cases that
+// were saved for this one. Fields are matched by name, and every input that's returned is for
+// `edited`.
+pub fn Table.compare(self, edited: Table, saved: [Case] = []) -> EditReport
+    fails FieldProblem | CaseProblem uses nothing {
   (before, after) = (@schema(), edited.schema())
   positions = schemas.positions_of(before, after)
-  EditReport { narrowed_fields: schemas.narrowed_fields(before, after, positions) }
+  @check_cases(saved)
+
+  carried = carry(saved, before, after, edited.rules)
+  EditReport {
+    narrowed_fields: schemas.narrowed_fields(before, after, positions),
+    fates: carried.fates,
+    report: edited.generate(carried.cases),
+  }
 }
 
 fn Table.schema(self) -> Schema { Schema { names: @field_names, inputs: @inputs } }

@@ -9,6 +9,17 @@ pub fn Region.has(self, input: [Value]) -> Bool {
   input.size == @domains.size and every field, domain in @domains { domain.has(input[field]) }
 }
 
+// Returns the first field whose value is outside its domain.
+pub fn Region.find_outside(self, input: [Value]) -> Size? {
+  proved require input.size == @domains.size
+
+  for field, domain in @domains {
+    if not domain.has(input[field]) { return field }
+  }
+
+  none
+}
+
 pub spec fn is_in(part: Region?, input: [Value]) -> Bool {
   part is some(region) and region.has(input)
 }

@@ -1,7 +1,5 @@
 import ruleslips { Case }
-import ./samples { fares, rider }
-
-fn case(age: Int, pass: Str, expected: Str) -> Case { Case { input: rider(age, pass), expected } }
+import ./samples { case, fares, rider }
 
 test "own cases come back first, even if they're repeated or catch nothing new" {
   own = [case(70, "none", "full"), case(70, "none", "full"), case(71, "none", "full")]
