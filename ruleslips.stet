@@ -6,6 +6,7 @@ must only panic explicitly
 must terminate
 
 import ./src/carrying { carry }
+import ./src/changes { Revision, changes_among }
 import ./src/generation { catch_slips }
 import ./src/regions { Region }
 import ./src/reports
@@ -24,6 +25,8 @@ pub type Place = slips.Place
 pub type Case = reports.Case
 pub type Catch = reports.Catch
 pub type Report = reports.Report
+pub type Change = changes.Change
+pub type Verdict = changes.Verdict
 pub type Fate = carrying.Fate
 pub type FieldProblem = schemas.FieldProblem
 
@@ -48,6 +51,7 @@ CaseProblem is Shown {
 // What an edit does to a table.
 pub data EditReport {
   narrowed_fields: List<Text>,  // These no longer allow some value that they did.
+  changes: List<Change>,  // These are sorted by `before`, and then by `after`.
   fates: List<Fate>,  // There's one for each saved case, in order.
   report: Report,  // It's for the new table, and its own cases are those that weren't retired.
 }
@@ -196,10 +200,13 @@ pub fn Table.compare(self, edited: Table, saved: [Case] = []) -> EditReport
   @check_cases(saved)
 
   carried = carry(saved, before, after, edited.rules)
+  report = edited.generate(carried.cases)
+  revision = Revision(@inputs, @rules, positions, edited.rules)
   EditReport {
     narrowed_fields: schemas.narrowed_fields(before, after, positions),
+    changes: changes_among(report.cases.map(case => revision.transition(case.input))),
     fates: carried.fates,
-    report: edited.generate(carried.cases),
+    report,
   }
 }
 
@@ -244,14 +251,29 @@ pub fn Table.describe_slip(self, slip: Slip) -> Text {
 pub fn Table.describe_case(self, case: Case) -> Text {
   claim never panics
 
-  parts = List.filled_by(max(@field_names.size, case.input.size), at => {
+  "{@describe_input(case.input)} -> {case.expected else "(no row matches)"}"
+}
+
+// Puts a change into words, as in "age = 26, pass = staff: full (row 3) -> reduced (row 2)". Call
+// it on the edited table, with the report that came with the change. One that lacks the change's
+// case is a panic.
+pub fn Table.describe_change(self, change: Change, report: Report) -> Text {
+  require change.case < report.cases.size
+  claim never panics
+
+  input = @describe_input(report.cases[change.case].input)
+  "{input}: {changes.describe(change.before)} -> {changes.describe(change.after)}"
+}
+
+fn Table.describe_input(self, input: [Value]) -> Text {
+  parts = List.filled_by(max(@field_names.size, input.size), at => {
     label = @field_names.get(at) else "(extra)"
-    match case.input.get(at) {
+    match input.get(at) {
       some(:number(n)) => "{label} = {n}"
       some(:category(name)) => "{label} = {name}"
       none => "{label} = (missing)"
     }
   })
 
-  "{parts.join(", ")} -> {case.expected else "(no row matches)"}"
+  parts.join(", ")
 }

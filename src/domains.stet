@@ -23,6 +23,14 @@ pub fn Domain.has_all(self, other: Domain) -> Bool {
   }
 }
 
+// Returns tests that just these values pass.
+pub fn Domain.tests(self) -> List<Test> {
+  match self {
+    :numbers(range) => [:at_least(range.low), :at_most(range.high)]
+    :categories(choice) => [:one_of(choice.names)]
+  }
+}
+
 // Returns one of the values. Of numbers, the one nearest to zero is the easiest to read.
 pub fn Domain.sample(self) -> Value {
   claim @has(result)

@@ -36,6 +36,16 @@ pub fn Region.sample(self) -> List<Value> {
   @domains.map(domain => domain.sample())
 }
 
+// Returns a rule that matches just these inputs. Its outcome means nothing.
+pub fn Region.as_rule(self) -> Rule {
+  var conditions = List<Condition>()
+  for field, domain in @domains {
+    conditions.append(domain.tests().map(test => Condition { field, test }))
+  }
+
+  Rule { conditions, outcome: "" }
+}
+
 // Returns the inputs that match the rule, if there are any.
 pub fn Region.matching(self, rule: Rule) -> Region? {
   proved require rule.fits(@domains.size)

@@ -1,0 +1,72 @@
+import ruleslips { Case, Change, EditReport, Field, Row, Table }
+import ./panics { panics }
+import ./samples { case, fare_fields, fare_rows, fares, longer_youth }
+
+fn in_words(edited: Table, edit_report: EditReport) -> List<Text> {
+  edit_report.changes.map(change => edited.describe_change(change, edit_report.report))
+}
+
+test "a moved bound is one change, on the first saved case that shows it" {
+  saved = [case(2, "none", "free"), case(26, "staff", "full"), case(28, "student", "full")]
+  edit_report = fares().compare(longer_youth(), saved)
+  expect edit_report.fates
+    == [:kept(0), :updated(1, "full", "reduced"), :updated(2, "full", "reduced")]
+  expect edit_report.changes
+    == [Change { before: :row(2, "full"), after: :row(1, "reduced"), case: 1 }]
+  expect in_words(longer_youth(), edit_report)
+    == ["age = 26, pass = staff: full (row 3) -> reduced (row 2)"]
+  expect edit_report.narrowed_fields.is_empty()
+}
+
+test "reordering fields, categories and rows that don't overlap changes nothing" {
+  fields = [Field.categories("pass", ["staff", "student", "none"]), Field.numbers("age", 0, 120)]
+  edited = Table.new(fields, [fare_rows()[1], fare_rows()[0], fare_rows()[2]])
+  edit_report = fares().compare(edited, [case(2, "none", "free")])
+  expect edit_report.changes.is_empty() and edit_report.narrowed_fields.is_empty()
+  expect edit_report.fates == [:kept(0)]
+  expect edit_report.report.cases[0]
+    == Case { input: [:category("none"), :number(2)], expected: "free" }
+}
+
+test "losing the last row is a change, and so is getting it back" {
+  edited = Table.new(fare_fields(), fare_rows()[..2])
+  there = fares().compare(edited, [case(40, "none", "full")])
+  expect there.fates == [:updated(0, "full", none)]
+  expect there.report.cases[0] == case(40, "none", none)
+  expect in_words(edited, there) == ["age = 40, pass = none: full (row 3) -> (no row matches)"]
+
+  back = edited.compare(fares(), there.report.cases[..1])
+  expect in_words(fares(), back) == ["age = 40, pass = none: (no row matches) -> full (row 3)"]
+  expect there.narrowed_fields.is_empty() and back.narrowed_fields.is_empty()
+}
+
+test "a row on an added field changes a case that's carried over" {
+  var rows = fare_rows()
+  rows.insert(2, Row("early").at_most("hour", 6))
+  edited = Table.new([Field.numbers("hour", 5, 23)] + fare_fields(), rows)
+  edit_report = fares().compare(edited, [case(20, "student", "reduced"), case(40, "none", "full")])
+  expect edit_report.fates == [:kept(0), :updated(1, "full", "early")]
+  expect edit_report.report.cases[0].input == [:number(5), :number(20), :category("student")]
+  expect in_words(edited, edit_report)
+    == ["hour = 5, age = 40, pass = none: full (row 3) -> early (row 3)"]
+  expect edit_report.narrowed_fields.is_empty()
+}
+
+test "a change of one number among all of Int is shown" {
+  fields = [Field.numbers("x", Int.min_value(), Int.max_value())]
+  before = Table.new(fields, [Row("high").at_least("x", 1_000_000_000_000), Row("low")])
+  edited = Table.new(fields, [Row("high").at_least("x", 1_000_000_000_001), Row("low")])
+  edit_report = before.compare(edited)
+  expect in_words(edited, edit_report) == ["x = 1000000000000: high (row 1) -> low (row 2)"]
+  expect edit_report.report.cases == [
+    Case { input: [:number(1_000_000_000_000)], expected: "low" },
+    Case { input: [:number(1_000_000_000_001)], expected: "high" },
+  ]
+  expect edit_report.narrowed_fields.is_empty()
+}
+
+test "a change can't be described with a report that lacks its case" {
+  report = fares().generate()
+  change = Change { before: :no_row, after: :row(2, "full"), case: report.cases.size }
+  expect panics(() => _ = fares().describe_change(change, report))
+}
