@@ -6,12 +6,13 @@ must only panic explicitly
 must terminate
 
 import ./src/carrying { carry }
-import ./src/changes { Revision, changes_among }
+import ./src/changes { Revision }
 import ./src/generation { catch_slips }
 import ./src/regions { Region }
 import ./src/reports
 import ./src/rules { Rule, fit, outcome_of }
 import ./src/schemas { Schema }
+import ./src/showing { show_changes }
 import ./src/slips { can_make, likely_slips, slipped }
 import ./src/stand_ins { with_stand_ins }
 import ./src/trimming { trim }
@@ -200,11 +201,11 @@ pub fn Table.compare(self, edited: Table, saved: [Case] = []) -> EditReport
   @check_cases(saved)
 
   carried = carry(saved, before, after, edited.rules)
-  report = edited.generate(carried.cases)
+  var report = edited.generate(carried.cases)
   revision = Revision(@inputs, @rules, positions, edited.rules)
   EditReport {
     narrowed_fields: schemas.narrowed_fields(before, after, positions),
-    changes: changes_among(report.cases.map(case => revision.transition(case.input))),
+    changes: show_changes(edit report, revision, edited.inputs),
     fates: carried.fates,
     report,
   }

@@ -101,6 +101,6 @@ fn draft_for(edit drafts: List<Draft>, comparison: Comparison, take fresh: Regio
   drafts.size - 1
 }
 
-fn case_for(rules: [Frozen<Rule>], take input: List<Value>) -> Case {
+pub fn case_for(rules: [Frozen<Rule>], take input: List<Value>) -> Case {
   Case { expected: outcome_of(rules, input), input }
 }

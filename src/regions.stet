@@ -233,7 +233,7 @@ proof fn splitting_saves_work(branch: Branch, smaller: [Branch], rules: [Frozen<
 }
 
 // Divides the inputs that don't match the rule by the first condition that each one fails.
-fn Region.parts_failing(self, rule: Rule) -> List<Region> {
+pub fn Region.parts_failing(self, rule: Rule) -> List<Region> {
   proved require rule.fits(@domains.size)
   claim result.size <= rule.conditions.size
   claim every part in result { part.domains.size == @domains.size }

@@ -18,6 +18,54 @@ test "a moved bound is one change, on the first saved case that shows it" {
   expect edit_report.narrowed_fields.is_empty()
 }
 
+test "a new first row is a change from each row whose outcome it takes over" {
+  edited = Table.new(fare_fields(), [Row("free").one_of("pass", ["staff"])] + fare_rows())
+  edit_report = fares().compare(edited)
+  expect in_words(edited, edit_report) == [
+    "age = 16, pass = staff: reduced (row 2) -> free (row 1)",
+    "age = 5, pass = staff: full (row 3) -> free (row 1)",
+  ]
+  expect edit_report.changes.all(change => edit_report.report.cases[change.case].expected == "free")
+  expect edit_report.narrowed_fields.is_empty()
+}
+
+test "a new category is a change to each row that decides it" {
+  fields = [
+    Field.numbers("age", 0, 99),
+    Field.categories("pass", ["none", "student", "staff", "guest"]),
+  ]
+
+  edited = Table.new(fields, fare_rows())
+  saved = [case(110, "none", "full"), case(3, "staff", "free"), case(3, "staff", "free")]
+  edit_report = fares().compare(edited, saved)
+  expect edit_report.fates == [:retired("age"), :kept(0), :kept(1)]
+  expect edit_report.report.cases[..2] == saved[1..]
+  expect edit_report.narrowed_fields == ["age"]
+  expect in_words(edited, edit_report) == [
+    "age = 0, pass = guest: (not allowed) -> free (row 1)",
+    "age = 5, pass = guest: (not allowed) -> full (row 3)",
+  ]
+}
+
+test "becoming allowed is a change even if no row matches, and it's sorted last" {
+  before = Table.new([Field.numbers("n", 0, 9)], [Row("low").at_most("n", 4)])
+  edited = Table.new([Field.numbers("n", -5, 15)], [Row("one").between("n", 4, 12)])
+  expect before.compare(edited).changes.map(change => (change.before, change.after)) == [
+    (:row(0, "low"), :row(0, "one")),
+    (:row(0, "low"), :no_row),
+    (:no_row, :row(0, "one")),
+    (:not_allowed, :row(0, "one")),
+    (:not_allowed, :no_row),
+  ]
+}
+
+test "a change is found on a category that only the old rows name" {
+  fields = [Field.categories("letter", ["a", "b", "c"])]
+  before = Table.new(fields, [Row("rare").one_of("letter", ["c"]), Row("plain")])
+  edited = Table.new(fields, [Row("plain")])
+  expect in_words(edited, before.compare(edited)) == ["letter = c: rare (row 1) -> plain (row 1)"]
+}
+
 test "reordering fields, categories and rows that don't overlap changes nothing" {
   fields = [Field.categories("pass", ["staff", "student", "none"]), Field.numbers("age", 0, 120)]
   edited = Table.new(fields, [fare_rows()[1], fare_rows()[0], fare_rows()[2]])
