@@ -205,7 +205,7 @@ pub fn Table.compare(self, edited: Table, saved: [Case] = []) -> EditReport
   revision = Revision(@inputs, @rules, positions, edited.rules)
   EditReport {
     narrowed_fields: schemas.narrowed_fields(before, after, positions),
-    changes: show_changes(edit report, revision, edited.inputs),
+    changes: show_changes(edit report, revision, edited.inputs, carried.cases.size),
     fates: carried.fates,
     report,
   }

@@ -5,9 +5,17 @@ import ./changes { Change, Revision, changes_among }
 import ./generation { case_for }
 import ./regions { Region }
 import ./reports { Report }
+import ./trimming { trim_around_changes }
 
-// `inputs` are those that the new table allows. Returns the changes.
-pub fn show_changes(edit report: Report, revision: Revision, inputs: Region) -> List<Change> {
+// The report has been trimmed, and its first `own_count` cases are the user's. `inputs` are those
+// that the new table allows. Returns the changes.
+pub fn show_changes(
+  edit report: Report,
+  revision: Revision,
+  inputs: Region,
+  own_count: Size,
+) -> List<Change> {
+  end = report.cases.size
   var shown = report.cases.map(case => revision.transition(case.input))
   var seen = Set.of(shown)
   for input in find_examples(revision, inputs) {
@@ -16,6 +24,10 @@ pub fn show_changes(edit report: Report, revision: Revision, inputs: Region) -> 
       report.cases.push(case_for(revision.after, input))
       shown.push(transition)
     }
+  }
+
+  if report.cases.size > end {
+    trim_around_changes(edit report, edit shown, revision.after, own_count, end)
   }
 
   changes_among(shown)

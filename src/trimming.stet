@@ -1,6 +1,7 @@
 // Removes the cases that aren't needed. A case that was built for one slip becomes spare if cases
 // that were built later happen to catch all that it does.
 
+import ./changes { Transition }
 import ./reports { Case, Report, has_true_catches }
 import ./rules { Rule }
 import ./search { Comparison, catches }
@@ -29,6 +30,30 @@ pub fn trim(edit report: Report, rules: [Frozen<Rule>], own_count: Size) {
       }
     }
   }
+}
+
+// Trims a report that has been given cases for an edit's changes, which may catch slips too.
+// `shown` has each case's transition, and is kept in step. Those from `end` on are already known to
+// be needed.
+pub fn trim_around_changes(
+  edit report: Report,
+  edit shown: List<Transition>,
+  rules: [Frozen<Rule>],
+  own_count: Size,
+  end: Size,
+) {
+  for case in reverse own_count..end {
+    if not shows_alone(shown, case) and hand_over(edit report, rules, case) {
+      remove_case(edit report, case)
+      _ = shown.remove(case)
+    }
+  }
+}
+
+// Whether a case is the only one that shows some change.
+fn shows_alone(shown: [Transition], case: Size) -> Bool {
+  own = shown[case]
+  own.is_change() and not shown[..case].has(own) and not shown[case + 1..].has(own)
 }
 
 // Credits each of a case's catches to another case. Stops and returns false at one that no other

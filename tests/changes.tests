@@ -66,6 +66,22 @@ test "a change is found on a category that only the old rows name" {
   expect in_words(edited, before.compare(edited)) == ["letter = c: rare (row 1) -> plain (row 1)"]
 }
 
+test "a case that's added for a change takes the place of one that it makes spare" {
+  fields = [Field.numbers("n", 0, 99)]
+  before = Table.new(fields, [Row("no").at_least("n", 50), Row("yes")])
+  edited = Table.new(fields, [Row("yes")])
+  expect edited.generate().cases == [Case { input: [:number(0)], expected: "yes" }]
+  expect before.compare(edited).report.cases == [Case { input: [:number(50)], expected: "yes" }]
+}
+
+test "a case that no slip needs any more stays if it's the only one to show a change" {
+  fields = [Field.numbers("n", 0, 99)]
+  before = Table.new(fields, [Row("no").at_least("n", 50), Row("maybe")])
+  edited = Table.new(fields, [Row("yes")])
+  expect in_words(edited, before.compare(edited))
+    == ["n = 50: no (row 1) -> yes (row 1)", "n = 0: maybe (row 2) -> yes (row 1)"]
+}
+
 test "reordering fields, categories and rows that don't overlap changes nothing" {
   fields = [Field.categories("pass", ["staff", "student", "none"]), Field.numbers("age", 0, 120)]
   edited = Table.new(fields, [fare_rows()[1], fare_rows()[0], fare_rows()[2]])
