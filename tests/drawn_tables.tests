@@ -7,7 +7,7 @@ import ./model { Axis, Check, Line, Point, around, expect_rules_hold, points_to_
 type Color = red | green | blue
 
 // Two fields from 0 to 4, with a color between them.
-fn grid() -> List<Axis> {
+pub fn grid() -> List<Axis> {
   [:numbers(0, 4), :categories(["red", "green", "blue"]), :numbers(0, 4)]
 }
 
@@ -38,15 +38,15 @@ test "the rules hold for any small table" (drawn: [DrawnLine?; 6], own: [u8?; 3]
   expect_rules_hold(grid(), lines, own.filter_map(pick => points[Int(try pick) % 75]))
 }
 
-fn pick<T: Copy>(edit rng: random.Rng, items: [T]) -> T { items[rng.below(items.size)] }
+pub fn pick<T: Copy>(edit rng: random.Rng, items: [T]) -> T { items[rng.below(items.size)] }
 
-fn some_points(edit rng: random.Rng, axes: [Axis], lines: [Line]) -> List<Point> {
+pub fn some_points(edit rng: random.Rng, axes: [Axis], lines: [Line]) -> List<Point> {
   points = points_to_try(axes, lines)
   List.filled_by(rng.below(4), _ => pick(edit rng, points))
 }
 
 // Generated rows often match everything or nothing. These are narrow, so many of them matter.
-fn narrow_line(edit rng: random.Rng) -> Line {
+pub fn narrow_line(edit rng: random.Rng) -> Line {
   checks = List.filled_by(2 + rng.below(3), _ => {
     field = pick(edit rng, Side.all).field
     match rng.below(3) {
@@ -86,7 +86,7 @@ test "a hand-made slip is made and described if it's the table's, and else neith
 const lowest = Int.min_value()
 const highest = Int.max_value()
 
-fn odd_axes() -> List<Axis> {
+pub fn odd_axes() -> List<Axis> {
   [
     :numbers(-7, -4),
     :numbers(-2, 1),
@@ -107,7 +107,7 @@ fn odd_axes() -> List<Axis> {
 
 // Most thresholds are at an end of the domain or next to one, and a few are at an end of Int. A
 // list may be empty, or repeat a category.
-fn odd_check(edit rng: random.Rng, field: Size, axis: Axis) -> Check {
+pub fn odd_check(edit rng: random.Rng, field: Size, axis: Axis) -> Check {
   match axis {
     :categories(names) => :among(field, List.filled_by(rng.below(5), _ => pick(edit rng, names)))
     :numbers(low, high) => {

@@ -1,7 +1,7 @@
 // A model that tries every slip on every input of a small table, and compares the package with what
 // it finds. It's written from the spec, and shares no code with the package.
 
-import ruleslips { Case, Field, Place, Row, Slip, Table, Value }
+import ruleslips { Case, Field, Place, Report, Row, Slip, Table, Value }
 import ./panics { panics }
 
 // A field is known by its position, and an Axis is its domain.
@@ -10,7 +10,7 @@ pub type Check = floor(Size, Int) | ceiling(Size, Int) | among(Size, List<Text>)
 pub data Line { checks: List<Check>, outcome: Text }
 pub type Point = List<Value>
 
-fn Axis.has(self, value: Value) -> Bool {
+pub fn Axis.has(self, value: Value) -> Bool {
   match (self, value) {
     (:numbers(low, high), :number(n)) => not (n < low or n > high)
     (:categories(names), :category(name)) => names.has(name)
@@ -52,7 +52,7 @@ pub fn points_to_try(axes: [Axis], lines: [Line]) -> List<Point> {
   points
 }
 
-fn decide(lines: [Line], point: Point) -> Text? {
+pub fn decide(lines: [Line], point: Point) -> Text? {
   for line in lines {
     is_match = line.checks.all(check => match check {
       :floor(field, limit) => point[field] is :number(n) and not (n < limit)
@@ -137,18 +137,22 @@ fn check_at(lines: [Line], place: Place) -> Check? {
 }
 
 fn real_table(axes: [Axis], lines: [Line]) -> Table {
+  named_table(List.filled_by(axes.size, field => "field {field}"), axes, lines)
+}
+
+pub fn named_table(names: [Text], axes: [Axis], lines: [Line]) -> Table {
   fields = List.filled_by(axes.size, field => match axes[field] {
-    :numbers(low, high) => Field.numbers("field {field}", low, high)
-    :categories(names) => Field.categories("field {field}", names)
+    :numbers(low, high) => Field.numbers(names[field], low, high)
+    :categories(listed) => Field.categories(names[field], listed)
   })
 
   Table.new(fields, lines.map(line => {
     var row = Row(line.outcome)
     for check in line.checks {
       row = match check {
-        :floor(field, limit) => row.at_least("field {field}", limit)
-        :ceiling(field, limit) => row.at_most("field {field}", limit)
-        :among(field, names) => row.one_of("field {field}", names)
+        :floor(field, limit) => row.at_least(names[field], limit)
+        :ceiling(field, limit) => row.at_most(names[field], limit)
+        :among(field, listed) => row.one_of(names[field], listed)
       }
     }
 
@@ -159,8 +163,14 @@ fn real_table(axes: [Axis], lines: [Line]) -> Table {
 pub fn expect_rules_hold(axes: [Axis], lines: [Line], own_points: [Point]) {
   own = own_points.map(point => Case { input: point, expected: decide(lines, point) })
   report = real_table(axes, lines).generate(own)
+  expect_true_report(axes, lines, own, report)
+  expect spare_for_slips(lines, report, own.size).is_empty()
+}
+
+pub fn expect_true_report(axes: [Axis], lines: [Line], own: [Case], report: Report) {
   expect report.cases[..own.size] == own
 
+  own_points = own.map(case => case.input)
   points = report.cases.map(case => case.input)
   for case in report.cases {
     expect case.input.size == axes.size
@@ -182,10 +192,16 @@ pub fn expect_rules_hold(axes: [Axis], lines: [Line], own_points: [Point]) {
     expected = decide(lines, point)
     expect report.harmless.all(slip => decide(wrong[slip], point) == expected)
   }
+}
 
-  catchers =
-    wrong.map((_, other) => points.filter(point => decide(other, point) != decide(lines, point)))
-  for point in points[own.size..] { expect catchers.has([point]) }
+// Returns the input of each generated case that isn't the only one to catch any slip.
+pub fn spare_for_slips(lines: [Line], report: Report, own_count: Size) -> List<Point> {
+  points = report.cases.map(case => case.input)
+  catchers = mistakes(lines).map((_, other) => {
+    points.filter(point => decide(other, point) != decide(lines, point))
+  })
+
+  points[own_count..].filter(point => not catchers.has([point]))
 }
 
 // Tries each slip on the table that those before it have left.
