@@ -1,8 +1,8 @@
-// Runs large tables of several shapes through the package, and prints how long each takes. The
-// argument is the number of rows.
+// Runs large tables of several shapes through the package, and then edits of them, and prints how
+// long each takes. The argument is the number of rows.
 
 import random
-import ruleslips { Field, Report, Row, Table }
+import ruleslips { Case, EditReport, Field, Report, Row, Table, Verdict }
 
 // Each row overlaps every later one, so every swap matters.
 fn tiers(rows: Size) -> Table {
@@ -29,8 +29,8 @@ fn tariff(rows: Size) -> Table {
 }
 
 // Each row has ranges on four of twelve fields, so the rows overlap in no regular way.
-fn tangle(rows: Size) -> Table {
-  var rng = random.new(1)
+fn tangle(rows: Size, seed: u32 = 1) -> Table {
+  var rng = random.new(seed)
   fields = List.filled_by(12, at => Field.numbers("field {at}", 0, 99))
   Table.new(fields, List.filled_by(rows, _ => {
     var row = Row("outcome {rng.below(5)}")
@@ -54,6 +54,32 @@ fn is_sound(table: Table, report: Report) -> Bool {
     and report.cases.all(case => table.allows(case.input))
 }
 
+fn outcome_in(verdict: Verdict) -> Text? {
+  if verdict is :row(_, outcome) { outcome } else { none }
+}
+
+// Checks each change on its case, for tables that have the same fields.
+fn has_true_changes(before: Table, after: Table, edit_report: EditReport) -> Bool {
+  edit_report.changes.all(change => {
+    input = edit_report.report.cases[change.case].input
+    (was, now) = (before.outcome(input), after.outcome(input))
+    was != now and was == outcome_in(change.before) and now == outcome_in(change.after)
+  })
+}
+
+fn compares_soundly(name: Str, before: Table, after: Table, saved: [Case]) -> Bool {
+  start = Clock.monotonic()
+  edit_report = before.compare(after, saved)
+  Log.line(
+    "{name}: {edit_report.changes.size} changes, and {saved.size} cases become {edit_report.report.cases.size}, in {Clock.monotonic() - start}"
+  )
+
+  edit_report.changes.size > 0
+    and edit_report.fates.size == saved.size
+    and is_sound(after, edit_report.report)
+    and has_true_changes(before, after, edit_report)
+}
+
 fn main() -> u8 {
   rows = match Env.args() {
     [] => 300
@@ -74,7 +100,12 @@ fn main() -> u8 {
       "{name}: {report.cases.size} cases catch {report.caught.size} slips, and {report.harmless.size} make no difference, in {Clock.monotonic() - start}"
     )
     if not is_sound(table, report) { return 1 }
+
+    edited = table.with_slip(:dropped_row(0))
+    if not compares_soundly("{name} without row 1", table, edited, report.cases) { return 1 }
   }
 
+  // Most pairs of an old row and a new one are a change.
+  if not compares_soundly("tangle rewritten", tangle(rows), tangle(rows, seed: 2), []) { return 1 }
   0
 }

@@ -70,6 +70,22 @@ test "whether a grid is full is found out, whatever other rules are mixed in wit
   expect report.harmless.has(:dropped_row(rows.size)) == not has_hole
 }
 
+test "an edit below a grid is a change only if the grid has a hole, whatever is mixed in" {
+  var rng = random.new(each(1, 2, 3))
+  var rows = grid(4, 2)
+  has_hole = each(false, true)
+  if has_hole { _ = rows.remove(rng.below(rows.size)) }
+  for _ in 0..50 {
+    rows.insert(rng.below(rows.size + 1), side_rule(edit rng, 4, 60))
+  }
+
+  fields = List.filled_by(64, at => Field.numbers("field {at}", 0, 99))
+  before = Table.new(fields, rows + [Row("ask a clerk")])
+  expect before.compare(Table.new(fields, rows.reversed())).changes
+      .any(change => { change.after is :no_row })
+    == has_hole
+}
+
 fn postcodes() -> List<Text> { List.filled_by(40_000, at => "{at}") }
 
 test "a field of 40,000 postcodes, of which the rows name a few, doesn't stall the search" {
@@ -101,4 +117,18 @@ test "more categories that no row names change neither the report nor its cost" 
   })
 
   expect reports[0] == reports[1]
+}
+
+fn tiers_over(codes: [Text], step: Int) -> Table {
+  fields = [Field.categories("postcode", codes), Field.numbers("weight", 0, 9_999)]
+  Table.new(fields, List.filled_by(150, at => Row("tier {at}").at_most("weight", step * at + step)))
+}
+
+test "keeping 20,000 postcodes and gaining 20,000 doesn't stall the search for changes" {
+  codes = postcodes()
+  changes = tiers_over(codes[..20_000], 10).compare(tiers_over(codes, 20)).changes
+
+  // Each old tier but the first moves down, and 75 new tiers take weights that matched no row.
+  expect changes.count(change => change.before is not :not_allowed) == 149 + 75
+  expect changes.count(change => change.before is :not_allowed) == 151
 }
