@@ -5,13 +5,14 @@ pub module
 must only panic explicitly
 must terminate
 
-import ./src/carrying { carry }
+import ./src/carrying { carry, tell_fates }
 import ./src/changes { Revision }
 import ./src/generation { catch_slips }
 import ./src/regions { Region }
 import ./src/reports
 import ./src/rules { Rule, fit, outcome_of }
-import ./src/schemas { Schema }
+import ./src/schemas { Schema, keeps_fields }
+import ./src/search
 import ./src/showing { show_changes }
 import ./src/slips { can_make, likely_slips, slipped }
 import ./src/stand_ins { with_stand_ins }
@@ -60,6 +61,7 @@ pub data EditReport {
 // Rows that have been checked against their fields.
 pub type Table { field_names: List<Text>, inputs: Region, rules: List<Frozen<Rule>> }
   claim @field_names.size == @inputs.domains.size and fit(@rules, @inputs.domains.size)
+  claim @field_names.all_distinct(name => name)
 
 pub fn Table.new(fields: [Field], rows: [Row]) -> Table fails TableProblem uses nothing {
   claim never panics
@@ -196,6 +198,57 @@ spec fn Table.agrees_with(self, case: Case) -> Bool {
 // `edited`.
 pub fn Table.compare(self, edited: Table, saved: [Case] = []) -> EditReport
     fails FieldProblem | CaseProblem uses nothing {
+  claim never panics
+  claim terminates
+
+  // An edit is refused only for a field or a saved case that's wrong. The first such field is
+  // named, or if there's none, the first such case.
+  claim succeeds
+    == (keeps_fields(@schema(), edited.schema()) and saved.all(case => @agrees_with(case)))
+  claim if fails FieldProblem(problem) {
+    schemas.is_first_problem(problem, @schema(), edited.schema())
+  }
+
+  claim if fails CaseProblem(problem) {
+    keeps_fields(@schema(), edited.schema()) and @is_first_problem(problem, saved)
+  }
+
+  claim if succeeds {
+    result.narrowed_fields
+      == @field_names.filter(name => schemas.has_lost_value(name, @schema(), edited.schema()))
+  }
+
+  // Each saved case is told its true fate, and those that weren't retired begin the report.
+  claim if succeeds {
+    own_count(result) <= result.report.cases.size
+      and tell_fates(
+        result.fates,
+        saved,
+        result.report.cases[..own_count(result)],
+        @schema(),
+        edited.schema(),
+      )
+  }
+
+  // The report is on the new table's slips, and what it says of them is as true as `generate`'s.
+  claim if succeeds { result.report.cases.all(case => edited.agrees_with(case)) }
+  claim if succeeds {
+    reports.lists_each_once(result.report.caught, result.report.harmless, edited.slips())
+  }
+
+  claim if succeeds { reports.has_true_catches(result.report, edited.rules) }
+  claim if succeeds {
+    every slip in result.report.harmless { search.is_harmless(slip, edited.rules, edited.inputs) }
+  }
+
+  claim if succeeds {
+    reports.credits_own_first(
+      result.report.caught,
+      result.report.cases[..own_count(result)],
+      edited.rules,
+    )
+  }
+
   (before, after) = (@schema(), edited.schema())
   positions = schemas.positions_of(before, after)
   @check_cases(saved)
@@ -208,6 +261,16 @@ pub fn Table.compare(self, edited: Table, saved: [Case] = []) -> EditReport
     changes: show_changes(edit report, revision, edited.inputs, carried.cases.size),
     fates: carried.fates,
     report,
+  }
+}
+
+spec fn own_count(edit_report: EditReport) -> Int { carrying.count_carried(edit_report.fates) }
+
+spec fn Table.is_first_problem(self, problem: CaseProblem, cases: [Case]) -> Bool {
+  at = cases.find_where(case => not @agrees_with(case)) else return false
+  match problem {
+    :outside_domains(named) => named == at and not @allows(cases[at].input)
+    :wrong_outcome(named) => named == at and @allows(cases[at].input)
   }
 }
 

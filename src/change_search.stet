@@ -1,8 +1,8 @@
 // Finds an input for each change that an edit makes.
 
-import ./changes { Revision, Verdict }
+import ./changes { Revision, Verdict, have_same_outcome }
 import ./regions { Region }
-import ./rules { Rule, Value }
+import ./rules { Rule, Value, fit }
 import ./stand_ins { with_stand_ins }
 
 // Returns inputs that show every change between them. Several may show the same one.
@@ -10,6 +10,9 @@ import ./stand_ins { with_stand_ins }
 // The inputs are divided by the old domains before they get their stand-ins, since those domains
 // tell apart categories that no row names.
 pub fn find_examples(revision: Revision, inputs: Region) -> List<List<Value>> {
+  proved require revision.fits(inputs.domains.size)
+  claim every example in result { inputs.has(example) }
+
   var found = List<List<Value>>()
   if inputs.matching(revision.allowed) is some(common) {
     fewer = with_stand_ins(common, revision.before + revision.after)
@@ -30,6 +33,9 @@ fn disagreements(
   ours: [Frozen<Rule>],
   theirs: [Frozen<Rule>],
 ) -> List<List<Value>> {
+  proved require fit(ours, region.domains.size) and fit(theirs, region.domains.size)
+  claim every example in result { region.has(example) }
+
   var found = List<List<Value>>()
   for row, rule in ours {
     if region.matching(rule) is some(inside) {
@@ -48,11 +54,16 @@ fn departures(
   was: Verdict,
   rules: [Frozen<Rule>],
 ) -> List<List<Value>> {
+  proved require fit(above, region.domains.size) and fit(rules, region.domains.size)
+  claim every example in result { region.has(example) }
+
   var avoided = above.filter(earlier => region.may_match(earlier)), found = List<List<Value>>()
   if avoided.any(earlier => region.must_match(earlier)) { return found }
   for row, rule in rules {
+    invariant fit(avoided, region.domains.size)
+
     if not region.may_match(rule) { continue }
-    if not was.has_outcome_of(:row(row, rule.outcome)) {
+    if not have_same_outcome(was, :row(row, rule.outcome)) {
       if region.matching(rule)?.avoiding(avoided) is some(part) { found.push(part.sample()) }
     }
 

@@ -1,7 +1,7 @@
 // What an edit does to each input, and the changes that some cases show.
 
 import ./regions { Region }
-import ./rules { Condition, Rule, Value }
+import ./rules { Condition, Rule, Value, fit }
 
 // What a table makes of an input. A row is given by its position, from 0, and its outcome.
 pub type Verdict = row(Size, Text) | no_row | not_allowed
@@ -13,15 +13,20 @@ pub data Change { before: Verdict, after: Verdict, case: Size }
 // What both tables make of one input, whether or not that's a change.
 pub data Transition { before: Verdict, after: Verdict }
 
-pub fn Verdict.has_outcome_of(self, other: Verdict) -> Bool {
-  if self is :row(_, ours) and other is :row(_, theirs) { ours == theirs } else { self == other }
+pub fn have_same_outcome(one: Verdict, other: Verdict) -> Bool {
+  if one is :row(_, ours) and other is :row(_, theirs) { ours == theirs } else { one == other }
 }
 
-pub fn Transition.is_change(self) -> Bool { not @before.has_outcome_of(@after) }
+pub fn Transition.is_change(self) -> Bool { not have_same_outcome(@before, @after) }
 
 // Both tables, as rules about the new one's inputs. `allowed` matches those that the old one
 // allows.
 pub data Revision { allowed: Rule, before: List<Frozen<Rule>>, after: List<Frozen<Rule>> }
+
+// Whether every condition is on one of the first `fields` fields.
+pub spec fn Revision.fits(self, fields: Int) -> Bool {
+  @allowed.fits(fields) and fit(@before, fields) and fit(@after, fields)
+}
 
 // `positions` has the position of each old field among the new ones.
 pub fn Revision.new(
@@ -30,6 +35,12 @@ pub fn Revision.new(
   positions: [Size],
   new_rules: [Frozen<Rule>],
 ) -> Revision {
+  proved require positions.size == old_inputs.domains.size and fit(old_rules, positions.size)
+  claim identical(result.after, new_rules)
+  claim every fields: Size {
+    if fit(new_rules, fields) and positions.all(at => at < fields) { result.fits(fields) }
+  }
+
   Revision {
     allowed: moved(old_inputs.as_rule(), positions),
     before: old_rules.map(rule => Frozen.of(moved(rule, positions))),
@@ -38,6 +49,11 @@ pub fn Revision.new(
 }
 
 fn moved(rule: Rule, positions: [Size]) -> Rule {
+  proved require rule.fits(positions.size)
+  claim every fields: Size {
+    if positions.all(at => at < fields) { result.fits(fields) }
+  }
+
   conditions =
     rule.conditions.map(each => Condition { field: positions[each.field], test: each.test })
   Rule { conditions, outcome: rule.outcome }

@@ -16,6 +16,19 @@ pub fn Domain.has(self, value: Value) -> Bool {
 }
 
 pub fn Domain.has_all(self, other: Domain) -> Bool {
+  claim result == every value: Value {
+    if other.has(value) { @has(value) }
+  }
+
+  prove if other is :numbers(range) {
+    other.has(:number(range.low)) and other.has(:number(range.high))
+  }
+
+  prove if other is :categories(choice) {
+    every name in choice.names { other.has(:category(name)) }
+  }
+
+  prove other.has(other.sample())
   match (self, other) {
     (:numbers(ours), :numbers(theirs)) => ours.low <= theirs.low and theirs.high <= ours.high
     (:categories(ours), :categories(theirs)) => ours.names.has_all(theirs.names)
@@ -25,6 +38,10 @@ pub fn Domain.has_all(self, other: Domain) -> Bool {
 
 // Returns tests that just these values pass.
 pub fn Domain.tests(self) -> List<Test> {
+  claim every value: Value {
+    @has(value) == every test in result { test.passes(value) }
+  }
+
   match self {
     :numbers(range) => [:at_least(range.low), :at_most(range.high)]
     :categories(choice) => [:one_of(choice.names)]

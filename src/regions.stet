@@ -12,12 +12,21 @@ pub fn Region.has(self, input: [Value]) -> Bool {
 // Returns the first field whose value is outside its domain.
 pub fn Region.find_outside(self, input: [Value]) -> Size? {
   proved require input.size == @domains.size
+  claim (result is none) == @has(input)
+  claim if result is some(field) { @is_first_outside(field, input) }
 
   for field, domain in @domains {
     if not domain.has(input[field]) { return field }
   }
 
   none
+}
+
+pub spec fn Region.is_first_outside(self, field: Int, input: [Value]) -> Bool {
+  0 <= field < @domains.size
+    and input.size == @domains.size
+    and not @domains[field].has(input[field])
+    and every earlier in 0..field { @domains[earlier].has(input[earlier]) }
 }
 
 pub spec fn is_in(part: Region?, input: [Value]) -> Bool {
@@ -38,6 +47,8 @@ pub fn Region.sample(self) -> List<Value> {
 
 // Returns a rule that matches just these inputs. Its outcome means nothing.
 pub fn Region.as_rule(self) -> Rule {
+  claim result.fits(@domains.size)
+
   var conditions = List<Condition>()
   for field, domain in @domains {
     conditions.append(domain.tests().map(test => Condition { field, test }))

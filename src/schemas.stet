@@ -1,6 +1,7 @@
 // A table's fields, and how those of an edited table are matched with them by name.
 
 import ./regions { Region }
+import ./rules { Value }
 
 pub data Schema { names: List<Text>, inputs: Region } where names.size == inputs.domains.size
 
@@ -19,8 +20,48 @@ FieldProblem is Shown {
   }
 }
 
+// What's wrong with one of the old fields, if anything is.
+spec fn problem_at(field: Int, before: Schema, after: Schema) -> FieldProblem? {
+  name = try before.names.get(field)
+  at = after.names.find(name) else return :missing_field(name)
+  match (before.inputs.domains[field], after.inputs.domains[at]) {
+    (:numbers(_), :categories(_)) | (:categories(_), :numbers(_)) => :changed_kind(name)
+    else => none
+  }
+}
+
+pub spec fn keeps_fields(before: Schema, after: Schema) -> Bool {
+  every field in 0..before.names.size { problem_at(field, before, after) is none }
+}
+
+pub spec fn is_first_problem(problem: FieldProblem, before: Schema, after: Schema) -> Bool {
+  any field in 0..before.names.size {
+    problem_at(field, before, after) == problem
+      and every earlier in 0..field { problem_at(earlier, before, after) is none }
+  }
+}
+
+pub spec fn are_positions(positions: [Size], before: Schema, after: Schema) -> Bool {
+  positions.size == before.names.size and every field, name in before.names {
+    positions[field] < after.names.size and after.names.find(name) == positions[field]
+  }
+}
+
+// Whether this schema has a field of that name, and it allows the value.
+spec fn Schema.allows(self, name: Text, value: Value) -> Bool {
+  @names.find(name) is some(at) and @inputs.domains[at].has(value)
+}
+
+pub spec fn has_lost_value(name: Text, before: Schema, after: Schema) -> Bool {
+  any value: Value { before.allows(name, value) and not after.allows(name, value) }
+}
+
 // Returns the position that each old field has among the new ones.
 pub fn positions_of(before: Schema, after: Schema) -> List<Size> {
+  claim succeeds == keeps_fields(before, after)
+  claim if fails problem { is_first_problem(problem, before, after) }
+  claim if succeeds { are_positions(result, before, after) }
+
   var positions = List<Size>()
   for field, name in before.names {
     at = after.names.find(name) else fail FieldProblem.missing_field(name)
@@ -36,8 +77,14 @@ pub fn positions_of(before: Schema, after: Schema) -> List<Size> {
 
 // Returns the names of the old fields that no longer allow some value that they did.
 pub fn narrowed_fields(before: Schema, after: Schema, positions: [Size]) -> List<Text> {
+  proved require are_positions(positions, before, after) and before.names.all_distinct(name => name)
+  claim result == before.names.filter(name => has_lost_value(name, before, after))
+
   var names = List<Text>()
   for field, domain in before.inputs.domains {
+    invariant names == before.names[..field].filter(name => has_lost_value(name, before, after))
+
+    prove before.names.find(before.names[field]) == field
     if not after.inputs.domains[positions[field]].has_all(domain) {
       names.push(before.names[field])
     }

@@ -42,7 +42,18 @@ pub fn trim_around_changes(
   own_count: Size,
   end: Size,
 ) {
+  proved require own_count <= end <= report.cases.size and shown.size == report.cases.size
+  proved require has_true_catches(report, rules)
+  claim has_true_catches(report, rules)
+  claim has_same_slips(report, old report) and keeps_credits(report, old report, own_count)
+  claim own_count <= report.cases.size
+    and report.cases[..own_count] == (old report).cases[..own_count]
+  claim every case in report.cases { (old report).cases.has(case) }
+
   for case in reverse own_count..end {
+    invariant case <= report.cases.size and shown.size == report.cases.size
+    invariant has_true_catches(report, rules)
+
     if not shows_alone(shown, case) and hand_over(edit report, rules, case) {
       remove_case(edit report, case)
       _ = shown.remove(case)
@@ -52,6 +63,8 @@ pub fn trim_around_changes(
 
 // Whether a case is the only one that shows some change.
 fn shows_alone(shown: [Transition], case: Size) -> Bool {
+  proved require case < shown.size
+
   own = shown[case]
   own.is_change() and not shown[..case].has(own) and not shown[case + 1..].has(own)
 }
@@ -113,7 +126,7 @@ pub spec fn has_same_slips(report: Report, other: Report) -> Bool {
 }
 
 // Whether each catch that was credited to one of the first `count` cases still is.
-spec fn keeps_credits(report: Report, before: Report, count: Int) -> Bool {
+pub spec fn keeps_credits(report: Report, before: Report, count: Int) -> Bool {
   report.caught.size == before.caught.size
     and every at, was in before.caught { was.case >= count or report.caught[at].case == was.case }
 }
