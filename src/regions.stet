@@ -48,9 +48,19 @@ pub fn Region.sample(self) -> List<Value> {
 // Returns a rule that matches just these inputs. Its outcome means nothing.
 pub fn Region.as_rule(self) -> Rule {
   claim result.fits(@domains.size)
+  claim every input: List<Value> {
+    if input.size == @domains.size { result.matches(input) == @has(input) }
+  }
 
   var conditions = List<Condition>()
   for field, domain in @domains {
+    invariant every input: List<Value> {
+      if input.size == @domains.size {
+        conditions.all(each => each.holds(input))
+          == every done in 0..field { @domains[done].has(input[done]) }
+      }
+    }
+
     conditions.append(domain.tests().map(test => Condition { field, test }))
   }
 

@@ -50,6 +50,10 @@ pub spec fn any_matches(rules: [Frozen<Rule>], input: [Value]) -> Bool {
   any rule in rules { rule.matches(input) }
 }
 
+pub spec fn match_alike(rules: [Frozen<Rule>], ours: [Value], theirs: [Value]) -> Bool {
+  every rule in rules { rule.matches(ours) == rule.matches(theirs) }
+}
+
 // Whether `row` is the first that matches.
 pub spec fn decides(rules: [Frozen<Rule>], row: Int, input: [Value]) -> Bool {
   0 <= row < rules.size

@@ -3,7 +3,7 @@
 
 import ./domains { Choice, Domain }
 import ./regions { Region, is_within }
-import ./rules { Rule, Value, outcome_of }
+import ./rules { Rule, Value, match_alike, outcome_of }
 import ./search { differ, is_harmless }
 import ./slips { Slip, can_make, slipped }
 
@@ -16,6 +16,8 @@ pub fn with_stand_ins(inputs: Region, rules: [Frozen<Rule>]) -> Region {
     if is_harmless(slip, rules, result) { is_harmless(slip, rules, inputs) }
   }
 
+  claim represents(result, inputs, rules)
+
   named = names_in(rules)
   fewer = Region { domains: inputs.domains.map(domain => shortened(domain, named)) }
   prove every slip: Slip {
@@ -24,7 +26,18 @@ pub fn with_stand_ins(inputs: Region, rules: [Frozen<Rule>]) -> Region {
     hides_no_slip(slip, rules, inputs, fewer, named)
   }
 
+  proof leaves_no_input_out(rules, inputs, fewer, named)
   fewer
+}
+
+// Whether every input has one among `fewer` that matches just the same rules.
+pub spec fn represents(fewer: Region, inputs: Region, rules: [Frozen<Rule>]) -> Bool {
+  opaque
+  every input: List<Value> {
+    if inputs.has(input) {
+      any other: List<Value> { fewer.has(other) and match_alike(rules, input, other) }
+    }
+  }
 }
 
 fn names_in(rules: [Frozen<Rule>]) -> Set<Text> {
@@ -93,6 +106,7 @@ proof fn same_outcome(rules: [Frozen<Rule>], ours: [Value], theirs: [Value], nam
   require name_only(rules, named) and ours.size == theirs.size
   require every field, value in ours { are_alike(value, theirs[field], named) }
   claim outcome_of(rules, ours) == outcome_of(rules, theirs)
+  claim match_alike(rules, ours, theirs)
 
   prove every rule in rules { rule.matches(ours) == rule.matches(theirs) }
 }
@@ -123,5 +137,28 @@ proof fn hides_no_slip(
     other = List.filled_by(input.size, field => stand_in(input[field], fewer.domains[field], named))
     same_outcome(rules, input, other, named)
     same_outcome(slipped(rules, slip), input, other, named)
+  }
+}
+
+proof fn leaves_no_input_out(
+  rules: [Frozen<Rule>],
+  inputs: Region,
+  fewer: Region,
+  named: Set<Text>,
+) {
+  require rules.size <= Size.max_items()
+  require name_only(rules, named) and fewer.domains.size == inputs.domains.size
+  require every field, long in inputs.domains { stands_in_for(fewer.domains[field], long, named) }
+  claim represents(fewer, inputs, rules)
+
+  prove every input: List<Value> {
+    if inputs.has(input) {
+      any other: List<Value> { fewer.has(other) and match_alike(rules, input, other) }
+    }
+  } by {
+    chosen =
+      List.filled_by(input.size, field => stand_in(input[field], fewer.domains[field], named))
+    same_outcome(rules, input, chosen, named)
+    prove fewer.has(chosen)
   }
 }
