@@ -16,7 +16,7 @@ import ./src/search
 import ./src/showing { show_changes }
 import ./src/slips { can_make, likely_slips, slipped }
 import ./src/stand_ins { with_stand_ins }
-import ./src/trimming { trim }
+import ./src/trimming { is_needed, trim }
 import ./src/written
 
 pub type Field = written.Field
@@ -249,6 +249,40 @@ pub fn Table.compare(self, edited: Table, saved: [Case] = []) -> EditReport
     )
   }
 
+  // If the edit changes the outcome of any input that the new table allows, that change is listed.
+  claim if succeeds {
+    every input: List<Value> {
+      if edited.allows(input) and @differs_from(edited, input) {
+        any change in result.changes { @shows(edited, change, input) }
+      }
+    }
+  }
+
+  // Each listed change happens on the case that it names, and on no earlier one.
+  claim if succeeds {
+    every change in result.changes {
+      result.report.cases.get(change.case) is some(case)
+        and @differs_from(edited, case.input)
+        and @shows(edited, change, case.input)
+        and every earlier in result.report.cases[..change.case] {
+          not @shows(edited, change, earlier.input)
+        }
+    }
+  }
+
+  claim if succeeds { changes.are_in_order(result.changes) }
+
+  // Each added case is the only one that catches some slip or shows some change.
+  claim if succeeds {
+    every needed in own_count(result)..result.report.cases.size {
+      is_needed(needed, result.report, edited.rules) or any change in result.changes {
+        every at, case in result.report.cases {
+          (at == needed) == @shows(edited, change, case.input)
+        }
+      }
+    }
+  }
+
   (before, after) = (@schema(), edited.schema())
   positions = schemas.positions_of(before, after)
   @check_cases(saved)
@@ -256,12 +290,42 @@ pub fn Table.compare(self, edited: Table, saved: [Case] = []) -> EditReport
   carried = carry(saved, before, after, edited.rules)
   var report = edited.generate(carried.cases)
   revision = Revision(@inputs, @rules, positions, edited.rules)
+  prove every input: List<Value> {
+    if edited.allows(input) {
+      @differs_from(edited, input) == revision.transition(input).is_change()
+        and every change: Change {
+          @shows(edited, change, input) == changes.is_of(change, revision.transition(input))
+        }
+    }
+  } by {
+    prove changes.is_picked(@view(edited, input), input, positions)
+  }
+
   EditReport {
     narrowed_fields: schemas.narrowed_fields(before, after, positions),
     changes: show_changes(edit report, revision, edited.inputs, carried.cases.size),
     fates: carried.fates,
     report,
   }
+}
+
+// What this table sees of an input for the edited one.
+spec fn Table.view(self, edited: Table, input: [Value]) -> List<Value> {
+  @field_names.map(name => input.get(edited.field_names.find(name) else -1) else :number(0))
+}
+
+// Whether an input for the edited table had another outcome in this one, or wasn't allowed.
+spec fn Table.differs_from(self, edited: Table, input: [Value]) -> Bool {
+  was = @view(edited, input)
+  not @allows(was) or outcome_of(@rules, was) != outcome_of(edited.rules, input)
+}
+
+spec fn Table.shows(self, edited: Table, change: Change, input: [Value]) -> Bool {
+  @gives(change.before, @view(edited, input)) and edited.gives(change.after, input)
+}
+
+spec fn Table.gives(self, verdict: Verdict, input: [Value]) -> Bool {
+  if @allows(input) { changes.is_verdict(verdict, @rules, input) } else { verdict is :not_allowed }
 }
 
 spec fn own_count(edit_report: EditReport) -> Int { carrying.count_carried(edit_report.fates) }

@@ -1,7 +1,7 @@
 // Removes the cases that aren't needed. A case that was built for one slip becomes spare if cases
 // that were built later happen to catch all that it does.
 
-import ./changes { Transition }
+import ./changes { Revision, Transition }
 import ./reports { Case, Report, has_true_catches }
 import ./rules { Rule }
 import ./search { Comparison, catches }
@@ -33,40 +33,79 @@ pub fn trim(edit report: Report, rules: [Frozen<Rule>], own_count: Size) {
 }
 
 // Trims a report that has been given cases for an edit's changes, which may catch slips too.
-// `shown` has each case's transition, and is kept in step. Those from `end` on are already known to
-// be needed.
+// `shown` has each case's transition, and is kept in step. The cases from `end` on aren't tried,
+// since each is known to be needed, and there may be one for every pair of rows.
 pub fn trim_around_changes(
   edit report: Report,
   edit shown: List<Transition>,
-  rules: [Frozen<Rule>],
+  revision: Revision,
   own_count: Size,
   end: Size,
 ) {
-  proved require own_count <= end <= report.cases.size and shown.size == report.cases.size
-  proved require has_true_catches(report, rules)
-  claim has_true_catches(report, rules)
+  proved require own_count <= end <= report.cases.size
+    and are_shown_by(shown, report.cases, revision)
+  proved require has_true_catches(report, revision.after)
+  proved require every case in end..shown.size { is_sole_example(case, shown) }
+  claim has_true_catches(report, revision.after) and are_shown_by(shown, report.cases, revision)
   claim has_same_slips(report, old report) and keeps_credits(report, old report, own_count)
   claim own_count <= report.cases.size
     and report.cases[..own_count] == (old report).cases[..own_count]
   claim every case in report.cases { (old report).cases.has(case) }
+  claim every each in old shown {
+    if each.is_change() { shown.has(each) }
+  }
+
+  claim every case in own_count..report.cases.size {
+    is_sole_example(case, shown) or is_needed(case, report, revision.after)
+  }
 
   for case in reverse own_count..end {
-    invariant case <= report.cases.size and shown.size == report.cases.size
-    invariant has_true_catches(report, rules)
+    invariant case <= report.cases.size and are_shown_by(shown, report.cases, revision)
+    invariant has_true_catches(report, revision.after)
+    invariant every each in old shown {
+      if each.is_change() { shown.has(each) }
+    }
 
-    if not shows_alone(shown, case) and hand_over(edit report, rules, case) {
+    invariant every done in case..report.cases.size {
+      is_sole_example(done, shown) or is_needed(done, report, revision.after)
+    }
+
+    spec before = report
+    spec shown_before = shown
+    if not shows_alone(shown, case) and hand_over(edit report, revision.after, case) {
       remove_case(edit report, case)
       _ = shown.remove(case)
+      prove every done in case..report.cases.size {
+        if is_needed(done + 1, before, revision.after) { is_needed(done, report, revision.after) }
+      } by {
+        stays_needed(done, case, before, report, revision.after)
+      }
+
+      prove every done in case..report.cases.size {
+        if is_sole_example(done + 1, shown_before) { is_sole_example(done, shown) }
+      }
     }
   }
 }
 
-// Whether a case is the only one that shows some change.
 fn shows_alone(shown: [Transition], case: Size) -> Bool {
   proved require case < shown.size
+  claim result == is_sole_example(case, shown)
 
   own = shown[case]
   own.is_change() and not shown[..case].has(own) and not shown[case + 1..].has(own)
+}
+
+// Whether a case is the only one that shows some change.
+pub spec fn is_sole_example(case: Int, shown: [Transition]) -> Bool {
+  0 <= case < shown.size
+    and shown[case].is_change()
+    and every at, other in shown { at == case or other != shown[case] }
+}
+
+pub spec fn are_shown_by(shown: [Transition], cases: [Case], revision: Revision) -> Bool {
+  shown.size == cases.size
+    and every at, case in cases { shown[at] == revision.transition(case.input) }
 }
 
 // Credits each of a case's catches to another case. Stops and returns false at one that no other
