@@ -1,7 +1,8 @@
-// Rules about which calls are accepted. A function's own claims can't state those, since they only
-// cover the calls that its `require` lets in. The package's users can't import this file.
+// Rules about which calls are accepted, and about several calls together. A function's own claims
+// can't state those, since they only cover one call that its `require` lets in. The package's users
+// can't import this file.
 
-import ./ruleslips { Case, Slip, Table, Value }
+import ./ruleslips { Case, EditReport, Slip, Table, Value }
 
 // An input outside the domains never gets an outcome, since the call doesn't return.
 pub fn outcome_of_any_input(table: Table, input: [Value]) -> Text? {
@@ -50,4 +51,23 @@ pub fn make_and_describe_listed(table: Table) {
   claim never panics
 
   for slip in table.slips() { make_and_describe(table, slip) }
+}
+
+// Every change that's listed can be put into words.
+pub fn describe_listed_changes(table: Table, edited: Table, saved: [Case]) {
+  claim never panics
+
+  edit_report = table.compare(edited, saved)
+  for change in edit_report.changes { _ = edited.describe_change(change, edit_report.report) }
+}
+
+// A table that wasn't edited raises no alarm, and gets the report that it always did.
+pub fn compare_with_itself(table: Table, saved: [Case]) -> EditReport {
+  claim if succeeds {
+    result.changes.is_empty() and result.narrowed_fields.is_empty()
+  }
+
+  claim if succeeds { result.report == table.generate(saved) }
+
+  table.compare(table, saved)
 }

@@ -230,6 +230,19 @@ pub fn Table.compare(self, edited: Table, saved: [Case] = []) -> EditReport
       )
   }
 
+  // No fate comes as a surprise to someone who has read the changes and the narrowed fields.
+  claim if succeeds {
+    every fate in result.fates {
+      match fate {
+        :kept(_) => true
+        :updated(at, _, _) => any change in result.changes {
+          @shows(edited, change, result.report.cases[at].input)
+        }
+        :retired(field) => result.narrowed_fields.has(field)
+      }
+    }
+  }
+
   // The report is on the new table's slips, and what it says of them is as true as `generate`'s.
   claim if succeeds { result.report.cases.all(case => edited.agrees_with(case)) }
   claim if succeeds {
@@ -283,11 +296,26 @@ pub fn Table.compare(self, edited: Table, saved: [Case] = []) -> EditReport
     }
   }
 
+  // An edit that changes nothing gets the report that `generate` gives.
+  claim if succeeds and identical(self, edited) {
+    result.report.cases[..own_count(result)] == saved
+  }
+
+  claim if succeeds and result.changes.is_empty() {
+    result.report == edited.generate(result.report.cases[..own_count(result)])
+  }
+
   (before, after) = (@schema(), edited.schema())
   positions = schemas.positions_of(before, after)
   @check_cases(saved)
 
   carried = carry(saved, before, after, edited.rules)
+  prove every at, fate in carried.fates {
+    if fate is :updated(position, _, _) {
+      @view(edited, carried.cases[position].input) == saved[at].input
+    }
+  }
+
   var report = edited.generate(carried.cases)
   revision = Revision(@inputs, @rules, positions, edited.rules)
   prove every input: List<Value> {

@@ -70,6 +70,17 @@ pub spec fn tell_fates(
     }
 }
 
+spec fn are_unaffected(
+  saved: [Case],
+  before: Schema,
+  after: Schema,
+  rules: [Frozen<Rule>],
+) -> Bool {
+  before.names == after.names and after.names.all_distinct(name => name) and every case in saved {
+    after.inputs.has(case.input) and case.expected == outcome_of(rules, case.input)
+  }
+}
+
 // `rules` are those of the new table.
 pub fn carry(saved: [Case], before: Schema, after: Schema, rules: [Frozen<Rule>]) -> Carried {
   proved require every case in saved { case.input.size == before.names.size }
@@ -78,16 +89,20 @@ pub fn carry(saved: [Case], before: Schema, after: Schema, rules: [Frozen<Rule>]
     after.inputs.has(case.input) and case.expected == outcome_of(rules, case.input)
   }
 
+  claim if are_unaffected(saved, before, after, rules) { result.cases == saved }
+
   sources = after.names.map(name => before.names.find(name))
   var fates = List<Fate>(), cases = List<Case>()
   for done, case in saved {
     invariant tell_fates(fates, saved[..done], cases, before, after)
+    invariant if are_unaffected(saved, before, after, rules) { cases == saved[..done] }
 
     input: List<Value> = List.filled_by(sources.size, field => {
       if sources[field] is some(at) { case.input[at] } else { after.inputs.domains[field].sample() }
     })
 
     prove is_carried(input, case.input, before, after)
+    prove if are_unaffected(saved, before, after, rules) { input == case.input }
     if after.inputs.find_outside(input) is some(field) {
       fates.push(:retired(after.names[field]))
       continue
