@@ -331,7 +331,7 @@ pub fn Table.compare(self, edited: Table, saved: [Case] = []) -> EditReport
 
   EditReport {
     narrowed_fields: schemas.narrowed_fields(before, after, positions),
-    changes: show_changes(edit report, revision, edited.inputs, carried.cases.size),
+    changes: show_changes(edit report, edited.rules, revision, edited.inputs, carried.cases.size),
     fates: carried.fates,
     report,
   }

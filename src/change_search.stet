@@ -109,6 +109,12 @@ fn departures(
   }
 
   var avoided = above.filter(earlier => region.may_match(earlier)), found = List<List<Value>>()
+
+  // Without this step the proof takes a long search, which an importer would have to repeat.
+  prove every input: List<Value> {
+    if region.has(input) { any_matches(avoided, input) == any_matches(above, input) }
+  }
+
   if avoided.any(earlier => region.must_match(earlier)) { return found }
   for row, rule in rules {
     invariant fit(avoided, region.domains.size)
@@ -149,6 +155,7 @@ spec fn stays_or_shows(
     or any example in examples { verdict_of(rules, example) == verdict_of(rules, input) }
 }
 
+// It requires lists that code can hold, since an importer's proof doesn't assume that.
 proof fn stand_ins_suffice(
   examples: [List<Value>],
   revision: Revision,
@@ -156,6 +163,7 @@ proof fn stand_ins_suffice(
   region: Region,
   rules: [Frozen<Rule>],
 ) {
+  require every example in examples { example.size <= Size.max_items() }
   require represents(fewer, region, rules) and shows_all(examples, revision, fewer)
   require every input: List<Value> {
     every other: List<Value> {

@@ -1,7 +1,7 @@
 // Removes the cases that aren't needed. A case that was built for one slip becomes spare if cases
 // that were built later happen to catch all that it does.
 
-import ./changes { Revision, Transition }
+import ./changes { Transition }
 import ./reports { Case, Report, has_true_catches }
 import ./rules { Rule }
 import ./search { Comparison, catches }
@@ -38,47 +38,47 @@ pub fn trim(edit report: Report, rules: [Frozen<Rule>], own_count: Size) {
 pub fn trim_around_changes(
   edit report: Report,
   edit shown: List<Transition>,
-  revision: Revision,
+  rules: [Frozen<Rule>],
   own_count: Size,
   end: Size,
 ) {
-  proved require own_count <= end <= report.cases.size
-    and are_shown_by(shown, report.cases, revision)
-  proved require has_true_catches(report, revision.after)
+  proved require own_count <= end <= report.cases.size and shown.size == report.cases.size
+  proved require has_true_catches(report, rules)
   proved require every case in end..shown.size { is_sole_example(case, shown) }
-  claim has_true_catches(report, revision.after) and are_shown_by(shown, report.cases, revision)
+  claim has_true_catches(report, rules)
+    and are_in_step(report.cases, shown, (old report).cases, old shown)
   claim has_same_slips(report, old report) and keeps_credits(report, old report, own_count)
   claim own_count <= report.cases.size
     and report.cases[..own_count] == (old report).cases[..own_count]
-  claim every case in report.cases { (old report).cases.has(case) }
   claim every each in old shown {
     if each.is_change() { shown.has(each) }
   }
 
   claim every case in own_count..report.cases.size {
-    is_sole_example(case, shown) or is_needed(case, report, revision.after)
+    is_sole_example(case, shown) or is_needed(case, report, rules)
   }
 
   for case in reverse own_count..end {
-    invariant case <= report.cases.size and are_shown_by(shown, report.cases, revision)
-    invariant has_true_catches(report, revision.after)
+    invariant case <= report.cases.size
+      and are_in_step(report.cases, shown, (old report).cases, old shown)
+    invariant has_true_catches(report, rules)
     invariant every each in old shown {
       if each.is_change() { shown.has(each) }
     }
 
     invariant every done in case..report.cases.size {
-      is_sole_example(done, shown) or is_needed(done, report, revision.after)
+      is_sole_example(done, shown) or is_needed(done, report, rules)
     }
 
     spec before = report
     spec shown_before = shown
-    if not shows_alone(shown, case) and hand_over(edit report, revision.after, case) {
+    if not shows_alone(shown, case) and hand_over(edit report, rules, case) {
       remove_case(edit report, case)
       _ = shown.remove(case)
       prove every done in case..report.cases.size {
-        if is_needed(done + 1, before, revision.after) { is_needed(done, report, revision.after) }
+        if is_needed(done + 1, before, rules) { is_needed(done, report, rules) }
       } by {
-        stays_needed(done, case, before, report, revision.after)
+        stays_needed(done, case, before, report, rules)
       }
 
       prove every done in case..report.cases.size {
@@ -103,9 +103,16 @@ pub spec fn is_sole_example(case: Int, shown: [Transition]) -> Bool {
     and every at, other in shown { at == case or other != shown[case] }
 }
 
-pub spec fn are_shown_by(shown: [Transition], cases: [Case], revision: Revision) -> Bool {
-  shown.size == cases.size
-    and every at, case in cases { shown[at] == revision.transition(case.input) }
+// Whether each case is beside a transition that it was beside before.
+spec fn are_in_step(
+  cases: [Case],
+  shown: [Transition],
+  old_cases: [Case],
+  old_shown: [Transition],
+) -> Bool {
+  shown.size == cases.size and every at, case in cases {
+    any was in 0..old_cases.size { old_cases[was] == case and old_shown.get(was) == shown[at] }
+  }
 }
 
 // Credits each of a case's catches to another case. Stops and returns false at one that no other
