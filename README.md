@@ -1,5 +1,5 @@
 # ruleslips
-A Stet package that generates a compact set of boundary cases for a first-match rule table. It makes each likely slip in turn, builds an input whose outcome that slip would change, and trims the cases that aren't needed. Run the cases against a rewrite or an edit of the table, and a small slip in it fails one of them.
+A Stet package that generates a compact set of boundary cases for a first-match rule table. It makes each likely slip in turn, builds an input whose outcome that slip would change, and trims the cases that aren't needed. Run the cases against a rewrite or an edit of the table, and a small slip in it fails one of them. When you edit a table on purpose, it lists what the edit changes and carries your cases over (see Edits).
 
 Add it to a program with `stet add PATH/TO/THIS/FOLDER rules/ruleslips`, and then:
 
@@ -42,12 +42,14 @@ An input is a list with a `:number(n)` or a `:category(name)` for each field, in
 |-|-|
 | `Table.new(fields, rows)` | Fails with a `TableProblem` if a field is repeated or has no values, or if a condition names an unknown field or category, or is of the wrong kind for its field. |
 | `generate(own)` | Returns a `Report`. `own` is optional. Fails with a `CaseProblem` if one of those cases is outside the domains, or expects an outcome that the table doesn't give. |
+| `compare(edited, saved)` | Returns an `EditReport` (see Edits). `saved` is optional. Fails with a `FieldProblem` if a field is missing from `edited` or has changed kind, and otherwise with a `CaseProblem` if a saved case is wrong for the old table. |
 | `allows(input)` | Says whether an input is within the domains. |
 | `outcome(input)` | Returns the outcome of an input that's allowed. |
 | `slips()` | Lists the slips that are tried. |
 | `with_slip(slip)` | Returns the table with a slip made. |
 | `describe_slip(slip)` | Puts a slip into words. Words count rows from 1, and data counts from 0. |
 | `describe_case(case)` | Puts any case into words, even one that `generate` refuses. Values go with the fields by position, and they and the expected outcome are shown as they're given. A field with no value is `pass = (missing)`, and each value past the last field is `(extra) = 7`. |
+| `describe_change(change, report)` | Puts a change into words, with its case's input. Call it on the edited table, with the report that came with the change. |
 
 A report has:
 - `cases`: yours, and then the generated ones, each with its `input` and `expected` outcome.
@@ -66,6 +68,78 @@ These five kinds are the likely slips. They're made one at a time.
 | `swapped_rows` | Any two rows change places. |
 
 `with_slip` and `describe_slip` also take a slip that you make by hand, so long as it's the table's (see "Checked on every call"). It needn't be one that `slips()` lists. You can shift a bound by any amount, swap rows in either order or a row with itself, and drop a list's only category.
+
+## Edits
+Call `compare` on the old table, with the new one and any cases that you saved for the old one. Here the reduced fare is extended to 30, ages stop at 99, and there's a new pass:
+
+```stet
+import rules/ruleslips { Case, Field, Row, Table }
+
+fn fares(oldest: Int, passes: [Text], last_reduced: Int) -> Table {
+  Table.new([Field.numbers("age", 0, oldest), Field.categories("pass", passes)], [
+    Row("free").at_most("age", 4),
+    Row("reduced").between("age", 16, last_reduced).one_of("pass", ["student", "staff"]),
+    Row("full"),
+  ])
+}
+
+fn main() {
+  table = fares(120, ["none", "student", "staff"], 25)
+  saved = [
+    Case { input: [:number(2), :category("none")], expected: "free" },
+    Case { input: [:number(110), :category("none")], expected: "full" },
+    Case { input: [:number(26), :category("staff")], expected: "full" },
+  ]
+
+  edited = fares(99, ["none", "student", "staff", "guest"], 30)
+  impact = table.compare(edited, saved)
+  for field in impact.narrowed_fields { Console.print("lost values: {field}") }
+  for change in impact.changes { Console.print(edited.describe_change(change, impact.report)) }
+
+  Console.print("Saved cases:")
+  for at, fate in impact.fates {
+    news = match fate {
+      :kept(_) => "is kept"
+      :updated(_, _, now) => "now expects {now else "no outcome"}"
+      :retired(field) => "is retired because of {field}"
+    }
+
+    Console.print("  {table.describe_case(saved[at])} {news}")
+  }
+
+  Console.print("Cases to save for the next edit:")
+  for case in impact.report.cases { Console.print("  {edited.describe_case(case)}") }
+}
+```
+```text
+lost values: age
+age = 26, pass = staff: full (row 3) -> reduced (row 2)
+age = 0, pass = guest: (not allowed) -> free (row 1)
+age = 5, pass = guest: (not allowed) -> full (row 3)
+Saved cases:
+  age = 2, pass = none -> free is kept
+  age = 110, pass = none -> full is retired because of age
+  age = 26, pass = staff -> full now expects reduced
+Cases to save for the next edit:
+  age = 2, pass = none -> free
+  age = 26, pass = staff -> reduced
+  age = 4, pass = none -> free
+  age = 15, pass = student -> full
+  age = 16, pass = student -> reduced
+  age = 30, pass = student -> reduced
+  age = 31, pass = student -> full
+  age = 16, pass = none -> full
+  age = 0, pass = guest -> free
+  age = 5, pass = guest -> full
+```
+
+Fields are matched by name. The new table may reorder them, change their domains and add fields, which the old table ignores. If old fields are missing or have changed kind, the first of them is named, as `:missing_field(name)` or `:changed_kind(name)`. Every input that comes back is for the new table, in its order.
+
+An `EditReport` has:
+- `narrowed_fields`: the fields that no longer allow some value that they did, in the old order.
+- `changes`: each `before` and `after` that some input of the new table has, where the outcomes differ, with the position in the report of the first `case` that shows it. A side is a `Verdict`, which is `:row(position, outcome)`, `:no_row`, or for `before` only, `:not_allowed`. Changes are sorted by `before` and then by `after`, with rows in order and then those two. Getting the same outcome from another row is no change, and becoming allowed always is one.
+- `fates`: one for each saved case, in order. It's `:kept(position)`, `:updated(position, was, now)`, or `:retired(field)` with the first new field that doesn't allow its value. A case keeps its values, and an added field gets the number nearest to zero in its domain, or its first category.
+- `report`: a report on the new table's slips. Its own cases are those that were kept or updated, and others are added for the slips and the changes that they miss.
 
 ## What's proved
 Of a table as you write it:
