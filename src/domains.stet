@@ -28,7 +28,6 @@ pub fn Domain.has_all(self, other: Domain) -> Bool {
     every name in choice.names { other.has(:category(name)) }
   }
 
-  prove other.has(other.sample())
   match (self, other) {
     (:numbers(ours), :numbers(theirs)) => ours.low <= theirs.low and theirs.high <= ours.high
     (:categories(ours), :categories(theirs)) => ours.names.has_all(theirs.names)

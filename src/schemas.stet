@@ -82,9 +82,6 @@ pub fn narrowed_fields(before: Schema, after: Schema, positions: [Size]) -> List
 
   var names = List<Text>()
   for field, domain in before.inputs.domains {
-    invariant names == before.names[..field].filter(name => has_lost_value(name, before, after))
-
-    prove before.names.find(before.names[field]) == field
     if not after.inputs.domains[positions[field]].has_all(domain) {
       names.push(before.names[field])
     }

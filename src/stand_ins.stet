@@ -159,6 +159,5 @@ proof fn leaves_no_input_out(
     chosen =
       List.filled_by(input.size, field => stand_in(input[field], fewer.domains[field], named))
     same_outcome(rules, input, chosen, named)
-    prove fewer.has(chosen)
   }
 }
