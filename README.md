@@ -158,6 +158,16 @@ Of `generate`, for every table:
 - A slip listed as harmless changes the outcome of no input within the domains.
 - No generated case is spare: each is the only one that catches some slip.
 
+Of `compare`, for every edit:
+- It fails only if an old field is missing or has changed kind, or a saved case is wrong for the old table. It names the first such field, or if there's none, the first such case, with the right reason.
+- If the edit changes the outcome of any input that the new table allows, that change is listed. None is listed twice, and they're sorted as above.
+- Every listed change really happens, with those rows and outcomes, on the case that it names and on no earlier one. So it names the first of yours that shows it, if any does.
+- Each saved case gets one fate, which is true. Those that weren't retired begin the report, in order and with their values. An added number is the one nearest to zero.
+- The narrowed fields are just those that lost a value, in the old order. A case is only retired because of one of them, and only updated if it shows a listed change.
+- The report's cases, catches and harmless slips keep the promises of `generate`, for the new table. No added case is spare: each is the only one that catches some slip or shows some change.
+- If there are no changes, the report is what `generate` gives for the cases that were carried over. A table that's compared with itself has no changes, and gets what `generate` gives for the saved cases.
+- `describe_change` accepts every change that's listed.
+
 Every call ends. Given enough memory, none panics, except on the caller's mistakes that are listed under "Checked on every call".
 
 In a program that adds the package, `stet prove` repeats some of these proofs. That takes up to a minute at first, and is then cached. `stet prove deps` repeats them all.
@@ -170,21 +180,31 @@ In a program that adds the package, `stet prove` repeats some of these proofs. T
 These are mistakes in the calling program, and each is a panic:
 - Giving `outcome` an input that the table doesn't allow.
 - Giving `with_slip` or `describe_slip` a slip that isn't the table's. That's one that names a row or a condition that the table lacks, shifts a condition that isn't a bound, or drops a category from anything but a list that has it.
+- Giving `describe_change` a report that has no case at the change's position.
 
-The slips that a table lists, and the cases in its reports, are proved to pass these checks. If one of the checks is removed, both a proof in proved.stet and a test in tests/mistakes.tests fail.
+The slips that a table lists, and the cases and changes in its reports, are proved to pass these checks. If one of the first two checks is removed, both a proof in proved.stet and a test in tests/mistakes.tests fail.
 
 ### Only tested
 - The wording of descriptions and failures, including which field a value is shown with.
 - That a hand-made slip which is the table's is accepted, when `slips()` doesn't list it.
 - The order of the slips and of the generated cases.
-- Which values a case gets when several would do.
-- That the search stays quick when unrelated rows are mixed in with rows that cover every input, and when a field has 40,000 categories.
+- Which values a case gets when several would do, and that an added field gets its first category.
+- That the searches for slips and for changes stay quick when unrelated rows are mixed in with rows that cover every input, and when a field has 40,000 categories.
 
-The tests also compare reports with a model that tries every slip on every input of a small table. Its tables have up to four fields, with negative domains, domains of one value, several category fields and the ends of Int. In a domain that's too wide to list, it tries the ends and the numbers near each threshold.
+The tests also compare reports with a model that tries every slip on every input of a small table. Its tables have up to four fields, with negative domains, domains of one value, several category fields and the ends of Int. In a domain that's too wide to list, it tries the ends and the numbers near each threshold. A second model tries every input on both sides of an edit to such a table.
 
 ## Speed
 The width of a range doesn't matter, and nor do categories that no row names. The number of rows does, since every pair is swapped. In test/large.stet, a table of 100 rows takes under half a second, one of 300 takes up to 4 seconds, and one of 1,000 takes up to about 100 seconds and 100 MB.
 
 A long list costs time too, since each of its categories needs a case. A list of 2,000 takes about a second, and one of 10,000 about 40 seconds.
 
-Whether earlier rows hide a slip is as hard a question as satisfiability, and the search has no limit, since giving up could list a slip as harmless when it isn't. 300 random rows over 70 yes-or-no fields take about 40 seconds, and a more tangled table can take far longer.
+Comparing costs what `generate` does for the new table with your saved cases, plus a search for each pair of an old row and a new one. The width of a range doesn't matter here either. In test/large.stet:
+
+| Edit | 100 rows | 300 rows |
+|-|-|-|
+| One row is removed, and every case of the old report was saved | Under half a second | Up to about 6 seconds |
+| Every row of an overlapping table is rewritten | Under a second, for 6,600 changes | About 15 seconds and 55 MB, for 57,000 changes |
+
+An input shows at most one change, so a report has at least as many cases as there are changes.
+
+Whether earlier rows hide a slip or a change is as hard a question as satisfiability, and the search has no limit, since giving up could list a slip as harmless when it isn't, or miss a change. Generating for 300 random rows over 70 yes-or-no fields takes about 40 seconds, and a more tangled table can take far longer.

@@ -283,6 +283,7 @@ pub fn Table.compare(self, edited: Table, saved: [Case] = []) -> EditReport
     }
   }
 
+  // The changes are sorted, and none is listed twice.
   claim if succeeds { changes.are_in_order(result.changes) }
 
   // Each added case is the only one that catches some slip or shows some change.
@@ -337,7 +338,8 @@ pub fn Table.compare(self, edited: Table, saved: [Case] = []) -> EditReport
   }
 }
 
-// What this table sees of an input for the edited one.
+// What this table sees of an input for the edited one. The 0 is never used for an edit that's
+// accepted, since that has every field.
 spec fn Table.view(self, edited: Table, input: [Value]) -> List<Value> {
   @field_names.map(name => input.get(edited.field_names.find(name) else -1) else :number(0))
 }

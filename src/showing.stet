@@ -8,8 +8,10 @@ import ./reports { Case, Report, has_true_catches }
 import ./rules { Rule, Value, outcome_of }
 import ./trimming { has_same_slips, is_needed, is_sole_example, keeps_credits, trim_around_changes }
 
-// The report has been trimmed, and its first `own_count` cases are the user's. `inputs` are those
-// that the new table allows. Returns the changes.
+// The report has been trimmed, and its first `own_count` cases are the user's. `rules` and
+// `inputs` are the new table's. Returns the changes.
+//
+// With `revision.after` in place of `rules`, an importer's proof loses what's known of the catches.
 pub fn show_changes(
   edit report: Report,
   rules: [Frozen<Rule>],
