@@ -18,6 +18,7 @@ fn main() {
   report = table.generate(own)
   for case in report.cases { Console.print(table.describe_case(case)) }
   for slip in report.harmless { Console.print("no difference: {table.describe_slip(slip)}") }
+  Console.print("swaps set apart: {report.disjoint_swaps.size}")
 }
 ```
 ```text
@@ -29,7 +30,7 @@ age = 16, pass = student -> reduced
 age = 25, pass = staff -> reduced
 age = 26, pass = student -> full
 age = 16, pass = none -> full
-no difference: rows 1 and 2 swapped
+swaps set apart: 1
 ```
 demo/main.stet goes on to run such cases against a rewrite that has a slip.
 
@@ -54,7 +55,12 @@ An input is a list with a `:number(n)` or a `:category(name)` for each field, in
 A report has:
 - `cases`: yours, and then the generated ones, each with its `input` and `expected` outcome.
 - `caught`: each `slip` that matters, with the position of a `case` that catches it. That's one of yours if any of yours does, so the rest show what your cases were missing.
-- `harmless`: the slips that make no difference. They often point to a row or a condition that does nothing.
+- `harmless`: the slips that make no difference, apart from those in the next list. They often point to a row or a condition that does nothing.
+- `disjoint_swaps`: the swaps that make no difference and whose rows never overlap, in the order of `slips()`. Skip them, or read them to see which rows you may swap. Each is about one swap, made in the table as it stands.
+
+Two rows overlap if some input within the domains meets all the conditions of both. One shared value is enough. Their outcomes don't count, and nor does an earlier row that would decide that input. A row that no input meets overlaps no row. A swap of overlapping rows that makes no difference is in `harmless`, since it's worth a look.
+
+A swap of rows that never overlap can still matter, because it also moves them past the rows between them. Take low if x <= 10, mid if x is between 10 and 20, and high if x >= 90. Swapping rows 1 and 3 turns x = 10 from low to mid, so that swap is in `caught`.
 
 ## The slips
 These five kinds are the likely slips. They're made one at a time.
@@ -139,7 +145,7 @@ An `EditReport` has:
 - `narrowed_fields`: the fields that no longer allow some value that they did, in the old order.
 - `changes`: each `before` and `after` that some input of the new table has, where the outcomes differ, with the position in the report of the first `case` that shows it. A side is a `Verdict`, which is `:row(position, outcome)`, `:no_row`, or for `before` only, `:not_allowed`. Changes are sorted by `before` and then by `after`, with rows in order and then those two. Getting the same outcome from another row is no change, and becoming allowed always is one.
 - `fates`: one for each saved case, in order. It's `:kept(position)`, `:updated(position, was, now)`, or `:retired(field)` with the first new field that doesn't allow its value. A case keeps its values, and an added field gets the number nearest to zero in its domain, or its first category.
-- `report`: a report on the new table's slips. Its own cases are those that were kept or updated, and others are added for the slips and the changes that they miss.
+- `report`: a report on the new table's slips, with swaps set apart by the new rows and domains. Its own cases are those that were kept or updated, and others are added for the slips and the changes that they miss.
 
 ## What's proved
 Of a table as you write it:

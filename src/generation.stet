@@ -3,6 +3,7 @@
 // A case starts as a draft, which is a region whose inputs all catch the slips that it was given. A
 // later slip narrows a draft if it can, so one case often serves many.
 
+import ./overlaps { split_disjoint_swaps }
 import ./regions { Region, is_within }
 import ./reports { Case, Catch, Report, credits_own_first, has_true_catches, lists_each_once }
 import ./rules { Rule, Value, fit, outcome_of }
@@ -31,12 +32,12 @@ pub fn catch_slips(rules: [Frozen<Rule>], inputs: Region, own: [Case]) -> Report
       and result.cases[at].expected == outcome_of(rules, result.cases[at].input)
   }
 
-  var drafts = List<Draft>(), caught = List<Catch>(), harmless = List<Slip>()
+  var drafts = List<Draft>(), caught = List<Catch>(), uncaught = List<Slip>()
   likely = likely_slips(rules)
   for at, slip in likely {
-    invariant lists_each_once(caught, harmless, likely[..at])
+    invariant lists_each_once(caught, uncaught, likely[..at])
     invariant credits_own_first(caught, own, rules)
-    invariant every each in harmless { is_harmless(each, rules, inputs) }
+    invariant every each in uncaught { is_harmless(each, rules, inputs) }
     invariant every draft in drafts { is_within(draft.region, inputs) }
     invariant every each in caught {
       if each.case < own.size {
@@ -49,10 +50,10 @@ pub fn catch_slips(rules: [Frozen<Rule>], inputs: Region, own: [Case]) -> Report
     }
 
     // Without the lemma the proof takes a long search, which an importer would have to repeat.
-    proof reports.can_list_next(caught, harmless, likely, at)
+    proof reports.can_list_next(caught, uncaught, likely, at)
     comparison = Comparison(rules, slip)
     difference = comparison.difference_in(inputs) else {
-      harmless.push(slip)
+      uncaught.push(slip)
       continue
     }
 
@@ -63,10 +64,14 @@ pub fn catch_slips(rules: [Frozen<Rule>], inputs: Region, own: [Case]) -> Report
     caught.push(Catch { slip, case })
   }
 
+  // A swap also moves its rows past those between them, so it may matter even if the two never
+  // overlap. That's why swaps are only set apart once they've been searched.
+  (disjoint_swaps, harmless) = split_disjoint_swaps(uncaught, rules, inputs)
   Report {
     cases: own + drafts.map(draft => case_for(rules, draft.region.sample())),
     caught,
     harmless,
+    disjoint_swaps,
   }
 }
 

@@ -89,6 +89,13 @@ pub fn Region.matching(self, rule: Rule) -> Region? {
   part
 }
 
+// Whether some input matches the rule. The quick test comes first, since `matching` makes a copy.
+pub fn Region.meets(self, rule: Rule) -> Bool {
+  proved require rule.fits(@domains.size)
+
+  @must_match(rule) or @matching(rule) is not none
+}
+
 // A quick test that rules most rules out. It may be true of a rule whose conditions contradict each
 // other.
 pub fn Region.may_match(self, rule: Rule) -> Bool {

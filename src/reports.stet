@@ -14,6 +14,9 @@ pub data Report {
   cases: List<Case>,
   caught: List<Catch>,
   harmless: List<Slip>,  // No input within the domains tells these from the table itself.
+
+  // Swaps that make no difference either, of rows that never overlap. They aren't in `harmless`.
+  disjoint_swaps: List<Slip> = [],
 }
 
 // Whether two lists between them hold each of `slips` once, and nothing else.

@@ -50,7 +50,7 @@ fn is_sound(table: Table, report: Report) -> Bool {
     if table.with_slip(report.caught[at].slip).outcome(case.input) == case.expected { return false }
   }
 
-  report.caught.size + report.harmless.size == table.slips().size
+  report.caught.size + report.harmless.size + report.disjoint_swaps.size == table.slips().size
     and report.cases.all(case => table.allows(case.input))
 }
 
@@ -97,7 +97,7 @@ fn main() -> u8 {
     start = Clock.monotonic()
     report = table.generate()
     Log.line(
-      "{name}: {report.cases.size} cases catch {report.caught.size} slips, and {report.harmless.size} make no difference, in {Clock.monotonic() - start}"
+      "{name}: {report.cases.size} cases catch {report.caught.size} slips, {report.harmless.size} are harmless and {report.disjoint_swaps.size} are disjoint swaps, in {Clock.monotonic() - start}"
     )
     if not is_sound(table, report) { return 1 }
 

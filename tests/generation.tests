@@ -28,7 +28,8 @@ test "one case stands on all of a row's thresholds at once" {
 }
 
 test "the slips that make no difference are listed" {
-  expect harmless_in_words(fares()) == ["rows 1 and 2 swapped"]
+  report = fares().generate()
+  expect report.harmless.is_empty() and report.disjoint_swaps == [:swapped_rows(0, 1)]
 }
 
 test "every slip of a row that's out of reach makes no difference, except moving it up" {
@@ -43,7 +44,7 @@ test "every slip of a row that's out of reach makes no difference, except moving
 
 test "a table with no rows has no slips" {
   expect Table.new([Field.numbers("n", 0, 9)], []).generate()
-    == Report { cases: [], caught: [], harmless: [] }
+    == Report { cases: [], caught: [], harmless: [], disjoint_swaps: [] }
 }
 
 test "a table with no fields has one input" {

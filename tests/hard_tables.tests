@@ -95,7 +95,8 @@ test "a field of 40,000 postcodes, of which the rows name a few, doesn't stall t
   tiers = List.filled_by(145, at => Row("tier {at}").at_most("weight", 10 * at + 10))
 
   // Only the order of the remote areas makes no difference.
-  expect Table.new(fields, remote + tiers).generate().harmless.size == 10
+  report = Table.new(fields, remote + tiers).generate()
+  expect report.disjoint_swaps.size == 10 and report.harmless.is_empty()
 }
 
 test "more categories that no row names change neither the report nor its cost" (seed: u32) {

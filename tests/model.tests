@@ -179,7 +179,8 @@ pub fn expect_true_report(axes: [Axis], lines: [Line], own: [Case], report: Repo
   }
 
   wrong = mistakes(lines)
-  listed = report.caught.map(each => each.slip) + report.harmless
+  uncaught = report.harmless + report.disjoint_swaps
+  listed = report.caught.map(each => each.slip) + uncaught
   expect listed.size == wrong.size and Set.of(listed) == Set.of(wrong.keys())
 
   for each in report.caught {
@@ -188,10 +189,21 @@ pub fn expect_true_report(axes: [Axis], lines: [Line], own: [Case], report: Repo
       == own_points.any(point => decide(wrong[each.slip], point) != decide(lines, point))
   }
 
-  for point in points_to_try(axes, lines) {
+  all_points = points_to_try(axes, lines)
+  for point in all_points {
     expected = decide(lines, point)
-    expect report.harmless.all(slip => decide(wrong[slip], point) == expected)
+    expect uncaught.all(slip => decide(wrong[slip], point) == expected)
   }
+
+  in_order = real_table(axes, lines).slips().filter(slip => uncaught.has(slip))
+  expect report.disjoint_swaps == in_order.filter(slip => is_disjoint_swap(slip, lines, all_points))
+  expect report.harmless == in_order.filter(slip => not report.disjoint_swaps.has(slip))
+}
+
+fn is_disjoint_swap(slip: Slip, lines: [Line], points: [Point]) -> Bool {
+  :swapped_rows(a, b) = slip else return false
+  both = Line { checks: lines[a].checks + lines[b].checks, outcome: "both" }
+  points.all(point => decide([both], point) is none)
 }
 
 // Returns the input of each generated case that isn't the only one to catch any slip.
