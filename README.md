@@ -159,9 +159,10 @@ Of a table as you write it:
 Of `generate`, for every table:
 - It fails only if one of your cases is wrong, and then names the first such case and the right reason. Otherwise your cases come back first, unchanged and in order.
 - Every case is within the declared domains, and expects the outcome of the first row that matches.
-- Each of the table's slips is listed exactly once, as caught or as harmless, and no other is. So trimming never loses a catch.
+- Each of the table's slips is listed exactly once, as caught, as harmless or as a disjoint swap, and no other is. So trimming never loses a catch.
 - Every slip listed as caught changes the outcome of the case that it names. That's one of yours if any of yours catches it.
-- A slip listed as harmless changes the outcome of no input within the domains.
+- A slip listed as harmless or as a disjoint swap changes the outcome of no input within the domains.
+- `harmless` has no swap of rows that never overlap, and `disjoint_swaps` has nothing but such swaps.
 - No generated case is spare: each is the only one that catches some slip.
 
 Of `compare`, for every edit:
@@ -170,7 +171,7 @@ Of `compare`, for every edit:
 - Every listed change really happens, with those rows and outcomes, on the case that it names and on no earlier one. So it names the first of yours that shows it, if any does.
 - Each saved case gets one fate, which is true. Those that weren't retired begin the report, in order and with their values. An added number is the one nearest to zero.
 - The narrowed fields are just those that lost a value, in the old order. A case is only retired because of one of them, and only updated if it shows a listed change.
-- The report's cases, catches and harmless slips keep the promises of `generate`, for the new table. No added case is spare: each is the only one that catches some slip or shows some change.
+- The report's cases, catches, harmless slips and disjoint swaps keep the promises of `generate`, for the new table. No added case is spare: each is the only one that catches some slip or shows some change.
 - If there are no changes, the report is what `generate` gives for the cases that were carried over. A table that's compared with itself has no changes, and gets what `generate` gives for the saved cases.
 - `describe_change` accepts every change that's listed.
 
@@ -193,7 +194,7 @@ The slips that a table lists, and the cases and changes in its reports, are prov
 ### Only tested
 - The wording of descriptions and failures, including which field a value is shown with.
 - That a hand-made slip which is the table's is accepted, when `slips()` doesn't list it.
-- The order of the slips and of the generated cases.
+- The order of the slips, in `slips()` and in a report's lists, and of the generated cases.
 - Which values a case gets when several would do, and that an added field gets its first category.
 - That the searches for slips and for changes stay quick when unrelated rows are mixed in with rows that cover every input, and when a field has 40,000 categories.
 

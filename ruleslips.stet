@@ -139,7 +139,7 @@ pub fn Table.generate(self, own: [Case] = []) -> Report fails CaseProblem uses n
 
   // Each of the table's slips is listed once, no other is, and what's said of it is true.
   claim if succeeds {
-    reports.lists_each_once(result.caught, result.harmless, @slips())
+    reports.lists_each_once(result.caught, result.harmless + result.disjoint_swaps, @slips())
   }
 
   claim if succeeds {
@@ -150,12 +150,15 @@ pub fn Table.generate(self, own: [Case] = []) -> Report fails CaseProblem uses n
   }
 
   claim if succeeds {
-    every slip in result.harmless {
+    every slip in result.harmless + result.disjoint_swaps {
       every input: List<Value> {
         if @allows(input) { @with_slip(slip).outcome(input) == @outcome(input) }
       }
     }
   }
+
+  // No harmless slip is a swap of rows that never overlap, and the other list has nothing else.
+  claim if succeeds { reports.sets_swaps_apart(result, @rules, @inputs) }
 
   // A slip is credited to one of the user's own cases exactly when one of those catches it.
   claim if succeeds {
@@ -246,12 +249,22 @@ pub fn Table.compare(self, edited: Table, saved: [Case] = []) -> EditReport
   // The report is on the new table's slips, and what it says of them is as true as `generate`'s.
   claim if succeeds { result.report.cases.all(case => edited.agrees_with(case)) }
   claim if succeeds {
-    reports.lists_each_once(result.report.caught, result.report.harmless, edited.slips())
+    reports.lists_each_once(
+      result.report.caught,
+      result.report.harmless + result.report.disjoint_swaps,
+      edited.slips(),
+    )
   }
 
   claim if succeeds { reports.has_true_catches(result.report, edited.rules) }
   claim if succeeds {
-    every slip in result.report.harmless { search.is_harmless(slip, edited.rules, edited.inputs) }
+    every slip in result.report.harmless + result.report.disjoint_swaps {
+      search.is_harmless(slip, edited.rules, edited.inputs)
+    }
+  }
+
+  claim if succeeds {
+    reports.sets_swaps_apart(result.report, edited.rules, edited.inputs)
   }
 
   claim if succeeds {

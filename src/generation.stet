@@ -5,7 +5,9 @@
 
 import ./overlaps { split_disjoint_swaps }
 import ./regions { Region, is_within }
-import ./reports { Case, Catch, Report, credits_own_first, has_true_catches, lists_each_once }
+import ./reports {
+  Case, Catch, Report, credits_own_first, has_true_catches, lists_each_once, sets_swaps_apart,
+}
 import ./rules { Rule, Value, fit, outcome_of }
 import ./search { Comparison, catches, differ, is_harmless }
 import ./slips { Slip, likely_slips }
@@ -23,8 +25,9 @@ fn Draft.new(take region: Region, rules: [Frozen<Rule>]) -> Draft {
 pub fn catch_slips(rules: [Frozen<Rule>], inputs: Region, own: [Case]) -> Report {
   proved require fit(rules, inputs.domains.size)
   claim has_true_catches(result, rules)
-  claim every slip in result.harmless { is_harmless(slip, rules, inputs) }
-  claim lists_each_once(result.caught, result.harmless, likely_slips(rules))
+  claim every slip in result.harmless + result.disjoint_swaps { is_harmless(slip, rules, inputs) }
+  claim lists_each_once(result.caught, result.harmless + result.disjoint_swaps, likely_slips(rules))
+  claim sets_swaps_apart(result, rules, inputs)
   claim credits_own_first(result.caught, own, rules)
   claim own.size <= result.cases.size and every at, case in own { result.cases[at] == case }
   claim every at in own.size..result.cases.size {

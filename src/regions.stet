@@ -92,7 +92,10 @@ pub fn Region.matching(self, rule: Rule) -> Region? {
 // Whether some input matches the rule. The quick test comes first, since `matching` makes a copy.
 pub fn Region.meets(self, rule: Rule) -> Bool {
   proved require rule.fits(@domains.size)
+  claim result == any input: List<Value> { @has(input) and rule.matches(input) }
 
+  prove @has(@sample())
+  prove if @matching(rule) is some(part) { part.has(part.sample()) }
   @must_match(rule) or @matching(rule) is not none
 }
 

@@ -1,5 +1,7 @@
 // What the package returns.
 
+import ./overlaps { is_disjoint_swap }
+import ./regions { Region }
 import ./rules { Rule, Value }
 import ./search { catches }
 import ./slips { Slip }
@@ -20,23 +22,29 @@ pub data Report {
 }
 
 // Whether two lists between them hold each of `slips` once, and nothing else.
-pub spec fn lists_each_once(caught: [Catch], harmless: [Slip], slips: [Slip]) -> Bool {
+pub spec fn lists_each_once(caught: [Catch], uncaught: [Slip], slips: [Slip]) -> Bool {
   opaque
   caught.all_distinct(each => each.slip)
-    and harmless.all_distinct(slip => slip)
-    and every each in caught { slips.has(each.slip) and not harmless.has(each.slip) }
-    and every slip in harmless { slips.has(slip) }
-    and every slip in slips { harmless.has(slip) or caught.any(each => each.slip == slip) }
+    and uncaught.all_distinct(slip => slip)
+    and every each in caught { slips.has(each.slip) and not uncaught.has(each.slip) }
+    and every slip in uncaught { slips.has(slip) }
+    and every slip in slips { uncaught.has(slip) or caught.any(each => each.slip == slip) }
 }
 
 // The next slip can go on either list.
-pub proof fn can_list_next(caught: [Catch], harmless: [Slip], slips: [Slip], at: Int) {
+pub proof fn can_list_next(caught: [Catch], uncaught: [Slip], slips: [Slip], at: Int) {
   require 0 <= at < slips.size and slips.all_distinct(slip => slip)
-  require lists_each_once(caught, harmless, slips[..at])
-  claim lists_each_once(caught, harmless + [slips[at]], slips[..at + 1])
+  require lists_each_once(caught, uncaught, slips[..at])
+  claim lists_each_once(caught, uncaught + [slips[at]], slips[..at + 1])
   claim every each: Catch {
-    if each.slip == slips[at] { lists_each_once(caught + [each], harmless, slips[..at + 1]) }
+    if each.slip == slips[at] { lists_each_once(caught + [each], uncaught, slips[..at + 1]) }
   }
+}
+
+// Whether the swaps of rows that never overlap are in their own list, and not the harmless one.
+pub spec fn sets_swaps_apart(report: Report, rules: [Frozen<Rule>], inputs: Region) -> Bool {
+  every slip in report.harmless { not is_disjoint_swap(slip, rules, inputs) }
+    and every slip in report.disjoint_swaps { is_disjoint_swap(slip, rules, inputs) }
 }
 
 // Whether a slip that one of the user's own cases catches is credited to one of those.

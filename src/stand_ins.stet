@@ -2,6 +2,7 @@
 // without a slip, so the first of them can stand in for the rest while the search goes on.
 
 import ./domains { Choice, Domain }
+import ./overlaps { is_disjoint_swap }
 import ./regions { Region, is_within }
 import ./rules { Rule, Value, match_alike, outcome_of }
 import ./search { differ, is_harmless }
@@ -14,6 +15,11 @@ pub fn with_stand_ins(inputs: Region, rules: [Frozen<Rule>]) -> Region {
   // If any input catches a slip, one of these does.
   claim every slip: Slip {
     if is_harmless(slip, rules, result) { is_harmless(slip, rules, inputs) }
+  }
+
+  // If any input matches both rows of a swap, one of these does.
+  claim every slip: Slip {
+    is_disjoint_swap(slip, rules, result) == is_disjoint_swap(slip, rules, inputs)
   }
 
   claim represents(result, inputs, rules)

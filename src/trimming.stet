@@ -164,9 +164,10 @@ pub spec fn is_needed(case: Int, report: Report, rules: [Frozen<Rule>]) -> Bool 
   }
 }
 
-// Whether two reports list the same slips as caught, and the same ones as harmless.
+// Whether two reports list the same slips as caught, as harmless and as disjoint swaps.
 pub spec fn has_same_slips(report: Report, other: Report) -> Bool {
   identical(report.harmless, other.harmless)
+    and identical(report.disjoint_swaps, other.disjoint_swaps)
     and report.caught.size == other.caught.size
     and every at, each in report.caught { each.slip == other.caught[at].slip }
 }
