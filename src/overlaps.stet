@@ -4,8 +4,10 @@ import ./regions { Region, is_in }
 import ./rules { Rule, Value, fit }
 import ./slips { Slip, can_make }
 
-// Whether the slip swaps two rows that no input in the region matches both of.
+// Whether the slip swaps two rows that no input in the region matches both of. It's opaque
+// because an importer's first proof would otherwise take twice as long.
 pub spec fn is_disjoint_swap(slip: Slip, rules: [Frozen<Rule>], region: Region) -> Bool {
+  opaque
   slip is :swapped_rows(a, b) and a < rules.size and b < rules.size and every input: List<Value> {
     if region.has(input) { not (rules[a].matches(input) and rules[b].matches(input)) }
   }
