@@ -1,6 +1,7 @@
 #!/bin/sh
 # Adds the package to a fresh program for each of README.md's examples. That has to print what's shown
 # there, and pass `stet prove`, which assumes less than the package's own run and has no saved proofs.
+# That takes about two minutes at first, so the gate leaves it out. Run it after changing a proof.
 set -e
 package=$(cd "$(dirname "$0")/.." && pwd)
 programs=$(mktemp -d)
