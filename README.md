@@ -1,5 +1,5 @@
 # ruleslips
-A Stet package that generates a compact set of boundary cases for a first-match rule table. It makes each likely slip in turn, builds an input whose outcome that slip would change, and trims the cases that aren't needed. Run the cases against a rewrite or an edit of the table, and a small slip in it fails one of them. When you edit a table on purpose, it lists what the edit changes and carries your cases over (see Edits).
+A Stet package that generates a compact set of boundary cases for a first-match rule table. It makes each likely slip in turn, builds an input whose outcome that slip would change, and trims the cases that aren't needed. Run the cases against a rewrite or an edit of the table. If it has one of those slips (see The slips), and that changes any outcome, a case fails. When you edit a table on purpose, it lists what the edit changes and carries your cases over (see Edits).
 
 Add it to a program with `stet add PATH/TO/THIS/FOLDER rules/ruleslips`, and then:
 
@@ -154,7 +154,7 @@ Of a table as you write it:
 - `Table.new` accepts every table that has none of the problems above, and refuses every other. A refusal gives a problem that the table really has, with its field, or its row and the name at fault.
 - `slips()` lists each slip of the kinds above once, and no other. `with_slip` makes just that change.
 - `with_slip` and `describe_slip` accept just the same slips. That includes every slip that `slips()` lists, and none that isn't the table's.
-- `describe_case` accepts any case, right or wrong, and each of its values appears somewhere in the words.
+- `describe_case` accepts any case, right or wrong, and each value of its input appears somewhere in the words.
 
 Of `generate`, for every table:
 - It fails only if one of your cases is wrong, and then names the first such case and the right reason. Otherwise your cases come back first, unchanged and in order.
@@ -162,16 +162,17 @@ Of `generate`, for every table:
 - Each of the table's slips is listed exactly once, as caught, as harmless or as a disjoint swap, and no other is. So trimming never loses a catch.
 - Every slip listed as caught changes the outcome of the case that it names. That's one of yours if any of yours catches it.
 - A slip listed as harmless or as a disjoint swap changes the outcome of no input within the domains.
-- `harmless` has no swap of rows that never overlap, and `disjoint_swaps` has nothing but such swaps.
+- `harmless` has no swap of rows that never overlap, and `disjoint_swaps` has nothing but such swaps. If such a swap changes an outcome, it's in `caught`.
 - No generated case is spare: each is the only one that catches some slip.
 
 Of `compare`, for every edit:
 - It fails only if an old field is missing or has changed kind, or a saved case is wrong for the old table. It names the first such field, or if there's none, the first such case, with the right reason.
-- If the edit changes the outcome of any input that the new table allows, that change is listed. None is listed twice, and they're sorted as above.
+- If the edit changes the outcome of any input that the new table allows, that input's `before` and `after` are listed as a change. No such pair is listed twice, and they're sorted as above.
 - Every listed change really happens, with those rows and outcomes, on the case that it names and on no earlier one. So it names the first of yours that shows it, if any does.
-- Each saved case gets one fate, which is true. Those that weren't retired begin the report, in order and with their values. An added number is the one nearest to zero.
+- Each saved case is rightly said to be kept, updated or retired. Those that weren't retired begin the report, in order and with their values. For a new field of numbers, they get the allowed number nearest to zero.
 - The narrowed fields are just those that lost a value, in the old order. A case is only retired because of one of them, and only updated if it shows a listed change.
-- The report's cases, catches, harmless slips and disjoint swaps keep the promises of `generate`, for the new table. No added case is spare: each is the only one that catches some slip or shows some change.
+- The report's cases and its three lists of slips are right for the new table, as those of `generate` are.
+- No added case is spare: each is the only one that catches some slip or shows some change.
 - If there are no changes, the report is what `generate` gives for the cases that were carried over. A table that's compared with itself has no changes, and gets what `generate` gives for the saved cases.
 - `describe_change` accepts every change that's listed.
 
@@ -180,6 +181,9 @@ Every call ends. Given enough memory, none panics, except on the caller's mistak
 In a program that adds the package, `stet prove` repeats some of these proofs. That takes up to a minute at first, and is then cached. `stet prove deps` repeats them all.
 
 ### Where the proofs stop
+- **Other mistakes.** Only the five kinds of slip are tried. A rewrite with another mistake, such as an extra category in a list, may pass every case.
+- **Several slips at once.** Each is judged alone. Two that make no difference, even two from `disjoint_swaps`, may change an outcome together. So after you make one, generate again.
+- **How far a change reaches.** A change names one case, however many inputs share its `before` and `after`. If you widen a range at both ends, it may show just one end.
 - **Time and memory.** That a call ends doesn't mean that it ends soon. See Speed.
 - **The number of cases.** None is spare, but the set may not be the smallest possible. Of 200 small random tables, two thirds got the fewest possible, and the total was 5% over.
 
