@@ -1,11 +1,8 @@
 # Notes
 
-## Open question
-Should a swap of rows that never overlap stay among the caught slips when it changes an outcome? The ticket that set such swaps apart says that they make no difference, but a swap also moves both rows past those between them. Take low if x <= 10, mid if x is between 10 and 20, and high if x >= 90. Rows 1 and 3 never overlap, yet swapping them turns x = 10 from low to mid. For now such a swap stays caught, since setting it apart would break rules 2 and 3, and tell me that I may swap those rows freely.
-
 ## Rules that must always hold
 1. If a slip is listed as caught, one of my returned cases gets a different outcome when that slip is made.
-2. If a slip is listed as making no difference, whether as harmless or as a disjoint swap, no input within my domains could show it.
+2. If a slip is listed as making no difference, whether as harmless or as a disjoint swap, no input within my domains could show it. So a swap of rows that never overlap stays caught when it changes an outcome.
 3. Every likely slip is listed once, as caught, as harmless or as a disjoint swap, and no other slip is. Trimming never loses a catch.
 4. `generate` returns all of my own cases, unchanged and in order. After an edit, my own cases are the saved ones that were kept or updated.
 5. Every generated input lies within the domains that I declared.
@@ -23,6 +20,8 @@ Should a swap of rows that never overlap stay among the caught slips when it cha
 17. The report after an edit is a report on the new table, and keeps every rule here about a report. If the table wasn't edited, it's just what `generate` gives.
 18. The harmless list has no swap of rows that never overlap. Two rows overlap if some input within my domains meets all the conditions of both, whatever their outcomes and the rows above them.
 19. The list of disjoint swaps has nothing but swaps of rows that never overlap.
+20. If a field that both tables have allows a value that it didn't before, I'm told that value, and I'm told of no gain that isn't one.
+21. Speed never costs me a catch or a change.
 
 ## Other rules
 - The same table and own cases always give the same report, and so do the same edit and saved cases.
