@@ -100,6 +100,10 @@ fn main() {
   edited = fares(99, ["none", "student", "staff", "guest"], 30)
   impact = table.compare(edited, saved)
   for field in impact.narrowed_fields { Console.print("lost values: {field}") }
+  for each in impact.widened_fields {
+    Console.print("gained values: {each.field} ({each.gained.describe()})")
+  }
+
   for change in impact.changes { Console.print(edited.describe_change(change, impact.report)) }
 
   Console.print("Saved cases:")
@@ -119,6 +123,7 @@ fn main() {
 ```
 ```text
 lost values: age
+gained values: pass (guest)
 age = 26, pass = staff: full (row 3) -> reduced (row 2)
 age = 0, pass = guest: (not allowed) -> free (row 1)
 age = 5, pass = guest: (not allowed) -> full (row 3)
@@ -143,6 +148,7 @@ Fields are matched by name. The new table may reorder them, change their domains
 
 An `EditReport` has:
 - `narrowed_fields`: the fields that no longer allow some value that they did, in the old order.
+- `widened_fields`: each `field` that allows some value that it didn't, in the old order, with what it `gained`. That's `:categories(names)`, with each new one once and in the new field's order, or `:numbers(ranges)`, with one or two ranges and the lower first. A `Range` includes its `low` and its `high`. `gained.describe()` puts a gain into words, as in `guest, senior` or `-5 to -1, 11 to 11`. A field can both lose and gain, and one that the edit adds isn't listed.
 - `changes`: each `before` and `after` that some input of the new table has, where the outcomes differ, with the position in the report of the first `case` that shows it. A side is a `Verdict`, which is `:row(position, outcome)`, `:no_row`, or for `before` only, `:not_allowed`. Changes are sorted by `before` and then by `after`, with rows in order and then those two. Getting the same outcome from another row is no change, and becoming allowed always is one.
 - `fates`: one for each saved case, in order. It's `:kept(position)`, `:updated(position, was, now)`, or `:retired(field)` with the first new field that doesn't allow its value. A case keeps its values, and an added field gets the number nearest to zero in its domain, or its first category.
 - `report`: a report on the new table's slips, with swaps set apart by the new rows and domains. Its own cases are those that were kept or updated, and others are added for the slips and the changes that they miss.

@@ -7,6 +7,8 @@ must terminate
 
 import ./src/carrying { carry, tell_fates }
 import ./src/changes { Revision }
+import ./src/domains
+import ./src/gains
 import ./src/generation { catch_slips }
 import ./src/regions { Region }
 import ./src/reports
@@ -31,6 +33,9 @@ pub type Change = changes.Change
 pub type Verdict = changes.Verdict
 pub type Fate = carrying.Fate
 pub type FieldProblem = schemas.FieldProblem
+pub type Widening = schemas.Widening
+pub type Gain = gains.Gain
+pub type Range = domains.Range
 
 // An input is a list with a Value for each field, in the order that the fields were declared.
 pub type Value = rules.Value
@@ -53,6 +58,10 @@ CaseProblem is Shown {
 // What an edit does to a table.
 pub data EditReport {
   narrowed_fields: List<Text>,  // These no longer allow some value that they did.
+
+  // These allow some value that they didn't. The default lets a report that was saved without this
+  // list still be read.
+  widened_fields: List<Widening> = [],
   changes: List<Change>,  // These are sorted by `before`, and then by `after`.
   fates: List<Fate>,  // There's one for each saved case, in order.
   report: Report,  // It's for the new table, and its own cases are those that weren't retired.
@@ -345,6 +354,7 @@ pub fn Table.compare(self, edited: Table, saved: [Case] = []) -> EditReport
 
   EditReport {
     narrowed_fields: schemas.narrowed_fields(before, after, positions),
+    widened_fields: schemas.widened_fields(before, after, positions),
     changes: show_changes(edit report, edited.rules, revision, edited.inputs, carried.cases.size),
     fates: carried.fates,
     report,

@@ -1,5 +1,6 @@
 // A table's fields, and how those of an edited table are matched with them by name.
 
+import ./gains { Gain, gain_between }
 import ./regions { Region }
 import ./rules { Value }
 
@@ -88,4 +89,21 @@ pub fn narrowed_fields(before: Schema, after: Schema, positions: [Size]) -> List
   }
 
   names
+}
+
+// One of the old fields, and the values that it didn't allow before the edit.
+pub data Widening { field: Text, gained: Gain }
+
+// Returns the old fields that now allow some value that they didn't.
+pub fn widened_fields(before: Schema, after: Schema, positions: [Size]) -> List<Widening> {
+  proved require are_positions(positions, before, after)
+
+  var widened = List<Widening>()
+  for field, domain in before.inputs.domains {
+    if gain_between(domain, after.inputs.domains[positions[field]]) is some(gained) {
+      widened.push(Widening { field: before.names[field], gained })
+    }
+  }
+
+  widened
 }

@@ -1,7 +1,7 @@
 // A model that tries every input on both sides of an edit, and compares the package with what it
 // finds. It's written from the ticket's words, and shares no code with the package.
 
-import ruleslips { Case, Fate, FieldProblem, Table, Value, Verdict }
+import ruleslips { Case, Fate, FieldProblem, Gain, Range, Table, Value, Verdict }
 import ./model { Axis, Check, Line, Point, decide, named_table, points_to_try }
 
 // One side of an edit.
@@ -76,6 +76,35 @@ fn problem_with(before: Sheet, after: Sheet) -> FieldProblem? {
   none
 }
 
+// Tries the new domain's values, which include those on both sides of each old end. New numbers
+// that have no old one between them make one range.
+fn gain_of(was: Axis, now: Axis) -> Gain? {
+  var fence = List<Check>(), ranges = List<Range>(), names = List<Text>(), was_new = false
+  if was is :numbers(low, high) { fence = [:floor(0, low), :ceiling(0, high)] }
+
+  values = points_to_try([now], [Line { checks: fence, outcome: "" }]).map(point => point[0])
+  for value in values.sorted_by(value => if value is :number(n) { n } else { 0 }) {
+    is_new = not was.has(value)
+    match value {
+      :category(name) => if is_new { names.push(name) }
+      :number(n) => if is_new {
+        low = if was_new { ranges.remove(ranges.size - 1).low } else { n }
+        ranges.push(Range { low, high: n })
+      }
+    }
+
+    was_new = is_new
+  }
+
+  if names.size > 0 {
+    :categories(names)
+  } else if ranges.size > 0 {
+    :numbers(ranges)
+  } else {
+    none
+  }
+}
+
 fn starting_value(axis: Axis) -> Value {
   match axis {
     :numbers(low, high) => :number(if low > 0 { low } else if high < 0 { high } else { 0 })
@@ -120,6 +149,11 @@ pub fn expect_edit_rules_hold(before: Sheet, after: Sheet, saved_points: [Point]
     values = points_to_try([before.axes[before.position(name)]], [])
     values.any(value => not after.axes[after.position(name)].has(value[0]))
   })
+
+  expect edit_report.widened_fields.map(each => (each.field, each.gained))
+    == before.names.filter_map(name => {
+      (name, try gain_of(before.axes[before.position(name)], after.axes[after.position(name)]))
+    })
 
   (fates, own) = carried_over(before, after, saved)
   expect edit_report.fates == fates
