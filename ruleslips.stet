@@ -230,6 +230,11 @@ pub fn Table.compare(self, edited: Table, saved: [Case] = []) -> EditReport
       == @field_names.filter(name => schemas.has_lost_value(name, @schema(), edited.schema()))
   }
 
+  // Every value that an old field has gained is told, and no other is.
+  claim if succeeds {
+    schemas.tell_gains(result.widened_fields, @schema(), edited.schema())
+  }
+
   // Each saved case is told its true fate, and those that weren't retired begin the report.
   claim if succeeds {
     own_count(result) <= result.report.cases.size

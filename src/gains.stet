@@ -1,6 +1,7 @@
 // The values that a field allows after an edit, and didn't before.
 
 import ./domains { Domain, Range }
+import ./rules { Value }
 
 pub type Gain =
   | numbers(List<Range>)    // There's one or two, with the lower first.
@@ -17,8 +18,35 @@ pub fn Gain.describe(self) -> Text {
   }
 }
 
+pub spec fn Gain.has(self, value: Value) -> Bool {
+  match self {
+    :numbers(ranges) => value is :number(n) and any range in ranges { range.low <= n <= range.high }
+    :categories(names) => value is :category(name) and names.has(name)
+  }
+}
+
+// Whether no value is told twice, and there are at most two ranges, with a gap after the first.
+pub spec fn Gain.is_tidy(self) -> Bool {
+  match self {
+    :numbers(ranges) =>
+      ranges.size == 1 or (ranges.size == 2 and ranges[0].high + 1 < ranges[1].low)
+    :categories(names) => names.all_distinct(name => name)
+  }
+}
+
 // Returns the values that only `after` has, if there are any. The two domains are of one kind.
 pub fn gain_between(before: Domain, after: Domain) -> Gain? {
+  proved require (before is :numbers(_)) == (after is :numbers(_))
+  claim (result is none) == every value: Value {
+    if after.has(value) { before.has(value) }
+  }
+
+  claim if result is some(gain) {
+    gain.is_tidy() and every value: Value {
+      gain.has(value) == (after.has(value) and not before.has(value))
+    }
+  }
+
   if before.has_all(after) { return none }
   match (before, after) {
     (:numbers(was), :numbers(now)) => :numbers(ranges_outside(was, now))

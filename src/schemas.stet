@@ -94,9 +94,33 @@ pub fn narrowed_fields(before: Schema, after: Schema, positions: [Size]) -> List
 // One of the old fields, and the values that it didn't allow before the edit.
 pub data Widening { field: Text, gained: Gain }
 
+spec fn is_gained(name: Text, value: Value, before: Schema, after: Schema) -> Bool {
+  after.allows(name, value) and not before.allows(name, value)
+}
+
+// Whether these are the old fields that gained a value, in order, each with just what it gained.
+pub spec fn tell_gains(widened: [Widening], before: Schema, after: Schema) -> Bool {
+  opaque
+  widened.map(each => each.field)
+      == before.names.filter(name => has_gained_value(name, before, after))
+    and every each in widened { each.is_true(before, after) }
+}
+
+spec fn has_gained_value(name: Text, before: Schema, after: Schema) -> Bool {
+  any value: Value { is_gained(name, value, before, after) }
+}
+
+spec fn Widening.is_true(self, before: Schema, after: Schema) -> Bool {
+  @gained.is_tidy() and every value: Value {
+    @gained.has(value) == is_gained(@field, value, before, after)
+  }
+}
+
 // Returns the old fields that now allow some value that they didn't.
 pub fn widened_fields(before: Schema, after: Schema, positions: [Size]) -> List<Widening> {
-  proved require are_positions(positions, before, after)
+  proved require are_positions(positions, before, after) and keeps_fields(before, after)
+  proved require before.names.all_distinct(name => name)
+  claim tell_gains(result, before, after)
 
   var widened = List<Widening>()
   for field, domain in before.inputs.domains {
