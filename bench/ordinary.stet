@@ -1,0 +1,37 @@
+// Ordinary inputs at their full size, each of which has to take under ten seconds. The argument
+// names one. It exits with 1 if the answer is wrong. test/speed.sh runs them all.
+
+import ruleslips { Field, Report, Row, Table }
+
+fn has_sizes(report: Report, caught: Int, harmless: Int, disjoint_swaps: Int) -> Bool {
+  (report.caught.size, report.harmless.size, report.disjoint_swaps.size)
+    == (caught, harmless, disjoint_swaps)
+}
+
+fn checks_below_grid() -> Bool {
+  fields = List.filled_by(123, at => Field.numbers("f{at}", 0, 3))
+  prices = List.filled_by(64, at => {
+    (a, b, c) = (at / 16, at / 4 % 4, at % 4)
+    Row("price {at}").between("f0", a, a).between("f1", b, b).between("f2", c, c)
+  })
+
+  checks = List.filled_by(60, at => {
+    Row("refuse {at}").at_least("f{3 + 2 * at}", 2).at_least("f{4 + 2 * at}", 2)
+  })
+
+  report = Table.new(fields, prices + checks).generate()
+  has_sizes(report, 4_576, 2_670, 2_016)
+    and report.harmless.count(slip => slip is :dropped_row(row) and row >= 64) == 60
+}
+
+fn main() -> u8 {
+  [name] = Env.args() else panic("name one input")
+  start = Clock.monotonic()
+  is_right = match "{name}" {
+    "grid" => checks_below_grid()
+    else => panic("there's no such input")
+  }
+
+  Log.line("{name}: {if is_right { "right" } else { "wrong" }}, in {Clock.monotonic() - start}")
+  if is_right { 0 } else { 1 }
+}
