@@ -133,3 +133,52 @@ test "keeping 20,000 postcodes and gaining 20,000 doesn't stall the search for c
   expect changes.count(change => change.before is not :not_allowed) == 149 + 75
   expect changes.count(change => change.before is :not_allowed) == 151
 }
+
+// A row for each leaf of a decision tree over the first six fields, each with an outcome of its
+// own.
+fn tree(edit rng: random.Rng, leaves: Int) -> List<Row> {
+  var boxes: List<List<(Int, Int)>> = [List.filled(6, (0, 99))]
+  while boxes.size < leaves {
+    (at, field) = (rng.below(boxes.size), rng.below(6))
+    (low, high) = boxes[at][field]
+    if low == high { continue }
+
+    cut = low + rng.below(high - low)
+    boxes.insert(at + 1, boxes[at])
+    boxes[at][field] = (low, cut)
+    boxes[at + 1][field] = (cut + 1, high)
+  }
+
+  List.filled_by(leaves, at => {
+    var row = Row("leaf {at}")
+    for field, (low, high) in boxes[at] {
+      if low > 0 { row = row.at_least("field {field}", low) }
+      if high < 99 { row = row.at_most("field {field}", high) }
+    }
+
+    row
+  })
+}
+
+test "rows that a grid or a tree hides are all found to do nothing, however many there are" {
+  var rng = random.new(each(1, 2, 3))
+  var cover = if each(false, true) { tree(edit rng, 50) } else { grid(3, 4) }
+  var hidden = List.filled_by(40, at => {
+    Row("refuse {at}")
+      .at_least("field {7 + 2 * at}", 1 + rng.below(99))
+      .at_most("field {8 + rng.below(80)}", rng.below(99))
+  })
+
+  // The rows below are hidden even if the cover leaves out inputs that they leave out too.
+  if each(false, true) {
+    cover = cover.map(row => row.at_least("field 6", 18))
+    hidden = hidden.map(row => row.at_least("field 6", 21))
+  }
+
+  fields = List.filled_by(88, at => Field.numbers("field {at}", 0, 99))
+  edit_report =
+    Table.new(fields, cover + hidden.reversed()).compare(Table.new(fields, cover + hidden))
+  expect edit_report.changes.is_empty()
+  expect edit_report.report.harmless.count(slip => slip is :dropped_row(row) and row >= cover.size)
+    == 40
+}
