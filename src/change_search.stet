@@ -115,7 +115,7 @@ fn departures(
     if region.has(input) { any_matches(avoided, input) == any_matches(above, input) }
   }
 
-  if avoided.any(earlier => region.must_match(earlier)) { return found }
+  if region.avoiding(avoided) is none { return found }
   for row, rule in rules {
     invariant fit(avoided, region.domains.size)
     invariant every example in found { region.has(example) and not any_matches(above, example) }

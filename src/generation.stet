@@ -37,6 +37,7 @@ pub fn catch_slips(rules: [Frozen<Rule>], inputs: Region, own: [Case]) -> Report
 
   var drafts = List<Draft>(), caught = List<Catch>(), uncaught = List<Slip>()
   likely = likely_slips(rules)
+  reached = inputs.count_reached(rules)
   for at, slip in likely {
     invariant lists_each_once(caught, uncaught, likely[..at])
     invariant credits_own_first(caught, own, rules)
@@ -54,6 +55,11 @@ pub fn catch_slips(rules: [Frozen<Rule>], inputs: Region, own: [Case]) -> Report
 
     // Without the lemma the proof takes a long search, which an importer would have to repeat.
     proof reports.can_list_next(caught, uncaught, likely, at)
+    if slip.first_row() >= reached {
+      uncaught.push(slip)
+      continue
+    }
+
     comparison = Comparison(rules, slip)
     difference = comparison.difference_in(inputs) else {
       uncaught.push(slip)

@@ -124,8 +124,9 @@ pub fn Region.must_match(self, rule: Rule) -> Bool {
 // This is as hard as satisfiability, and it's searched in the same way. An input has to fail some
 // condition of each rule, so the rule that leaves the fewest to choose from is taken first.
 //
-// A rule gains weight with each dead end that it causes, and is then taken sooner. Otherwise, rules
-// that cover the region between them would be searched again for every way past unrelated ones.
+// A rule is taken sooner the more crowded its fields are, and with each dead end that it causes.
+// Otherwise, rules that cover the region between them would be searched again for every way past
+// unrelated ones.
 pub fn Region.avoiding(self, rules: [Frozen<Rule>]) -> Region? {
   proved require fit(rules, @domains.size)
   claim if result is some(part) { part.domains.size == @domains.size }
@@ -140,7 +141,8 @@ pub fn Region.avoiding(self, rules: [Frozen<Rule>]) -> Region? {
   claim terminates
 
   var pending: List<Branch> = [Branch(self, rules)]
-  var weights = List.filled(rules.size, 1.0)
+  crowding = crowding_of(rules, @domains.size)
+  var weights = copy crowding
   while pending.pop() is some(branch) {
     invariant every each in pending { each.lists_matches(rules) and is_within(each.region, self) }
     invariant every input: List<Value> {
@@ -153,12 +155,56 @@ pub fn Region.avoiding(self, rules: [Frozen<Rule>]) -> Region? {
     if live.rows.is_empty() { return live.region }
     tightest = live.find_tightest(rules, weights)
     smaller = live.split(rules, tightest)
-    if smaller.is_empty() { weights[tightest] += 1.0 }
+    if smaller.is_empty() { weights[tightest] += crowding[tightest] }
     proof splitting_saves_work(branch, smaller, rules)
     pending.append(smaller)
   }
 
   none
+}
+
+// For each rule, returns how many conditions there are on its least tested field. A rule that has a
+// field to itself can be failed there without making it harder to fail any other.
+fn crowding_of(rules: [Frozen<Rule>], fields: Size) -> List<F64> {
+  proved require fit(rules, fields)
+  claim result.size == rules.size
+
+  var counts = List.filled(fields, 0.0)
+  for rule in rules {
+    for condition in rule.conditions { counts[condition.field] += 1.0 }
+  }
+
+  rules.map(rule => {
+    var least = F64.max_value()
+    for condition in rule.conditions { least = min(least, counts[condition.field]) }
+    least
+  })
+}
+
+// Returns how many of the rules, from the top, some input gets to. If there are more below those,
+// then those cover the region.
+pub fn Region.count_reached(self, rules: [Frozen<Rule>]) -> Size {
+  proved require fit(rules, @domains.size)
+  claim result == rules.size or @is_covered_by(rules, result)
+  claim terminates
+
+  var low: Size = 0, high = rules.size
+  while low < high {
+    invariant high == rules.size or @is_covered_by(rules, high)
+    decreases high - low
+
+    middle = (low + high) / 2
+    if @avoiding(rules[..middle]) is none { high = middle } else { low = middle + 1 }
+  }
+
+  high
+}
+
+// Whether every input matches one of the first `count` rules.
+pub spec fn Region.is_covered_by(self, rules: [Frozen<Rule>], count: Int) -> Bool {
+  0 <= count <= rules.size and every input: List<Value> {
+    if @has(input) { any_matches(rules[..count], input) }
+  }
 }
 
 // A region that's still to be searched, and the positions of the rules that may match in it.

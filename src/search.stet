@@ -111,6 +111,8 @@ fn disputed(region: Region, ours: [Frozen<Rule>], theirs: [Frozen<Rule>], row: S
 
   prove identical(ours[..row], theirs[..row])
   if agreeing.any(earlier => inside.must_match(earlier)) { return none }
+
+  var checked: Size? = none  // Some input is known to get past this many of `agreeing`.
   for at in row..theirs.size {
     invariant every input: List<Value> {
       if inside.has(input) and any_matches(theirs[..at], input) { any_matches(agreeing, input) }
@@ -130,6 +132,10 @@ fn disputed(region: Region, ours: [Frozen<Rule>], theirs: [Frozen<Rule>], row: S
       agreeing.push(rival)
     } else if inside.matching(rival)?.avoiding(agreeing) is some(found) {
       return found
+    } else if checked != agreeing.size and not inside.must_match(rival) {
+      // If no input is left at all, the search would find that out again for every other rival.
+      if inside.avoiding(agreeing) is none { return none }
+      checked = agreeing.size
     }
 
     if inside.must_match(rival) { return none }

@@ -161,6 +161,8 @@ fn tree(edit rng: random.Rng, leaves: Int) -> List<Row> {
 }
 
 test "rows that a grid or a tree hides are all found to do nothing, however many there are" {
+  set_time_limit(60s)
+
   var rng = random.new(each(1, 2, 3))
   var cover = if each(false, true) { tree(edit rng, 50) } else { grid(3, 4) }
   var hidden = List.filled_by(40, at => {
