@@ -1,7 +1,7 @@
 // Ordinary inputs at their full size, each of which has to take under ten seconds. The argument
 // names one. It exits with 1 if the answer is wrong. test/speed.sh runs them all.
 
-import ruleslips { Field, Report, Row, Table }
+import ruleslips { Case, Field, Report, Row, Table }
 
 fn has_sizes(report: Report, caught: Int, harmless: Int, disjoint_swaps: Int) -> Bool {
   (report.caught.size, report.harmless.size, report.disjoint_swaps.size)
@@ -24,11 +24,34 @@ fn checks_below_grid() -> Bool {
     and report.harmless.count(slip => slip is :dropped_row(row) and row >= 64) == 60
 }
 
+fn tiers() -> Table {
+  rows = List.filled_by(300, at => Row("tier {at}").at_most("w", 100 * at + 99))
+  Table.new([Field.numbers("w", 0, 29_999)], rows)
+}
+
+fn every_weight() -> List<Case> {
+  List.filled_by(30_000, w => Case { input: [:number(w)], expected: "tier {w / 100}" })
+}
+
+fn ascending_cases() -> Bool {
+  report = tiers().generate(every_weight())
+  report.cases == every_weight() and has_sizes(report, 46_048, 2, 0)
+}
+
+fn ascending_saved_cases() -> Bool {
+  edit_report = tiers().compare(tiers(), every_weight())
+  edit_report.changes.is_empty()
+    and edit_report.fates.all(fate => fate is :kept(_))
+    and edit_report.report.cases == every_weight()
+}
+
 fn main() -> u8 {
   [name] = Env.args() else panic("name one input")
   start = Clock.monotonic()
   is_right = match "{name}" {
     "grid" => checks_below_grid()
+    "sweep" => ascending_cases()
+    "saved_sweep" => ascending_saved_cases()
     else => panic("there's no such input")
   }
 
