@@ -2,7 +2,7 @@
 // out of steps.
 
 import random
-import ruleslips { Field, Row, Table }
+import ruleslips { Case, Field, Row, Table, Value }
 
 test "knock-out rules above a full grid of prices don't stall the search" {
   fields = List.filled_by(63, at => Field.numbers("field {at}", 0, 9))
@@ -183,4 +183,26 @@ test "rows that a grid or a tree hides are all found to do nothing, however many
   expect edit_report.changes.is_empty()
   expect edit_report.report.harmless.count(slip => slip is :dropped_row(row) and row >= cover.size)
     == 40
+}
+
+test "many own cases leave the slips where they were, and are quick in any order" {
+  var rng = random.new(each(1, 2))
+  (is_rising, outcomes) = (each(false, true), [3, 1_000][rng.below(2)])
+  fields = [Field.categories("zone", ["near", "far"]), Field.numbers("weight", 0, 7_999)]
+  table = Table.new(fields, List.filled_by(160, at => {
+    var row = Row("tier {rng.below(outcomes)}")
+    if rng.below(10) == 0 { row = row.one_of("zone", ["far"]) }
+    limit = 50 * at + rng.below(50)
+    if is_rising { row.at_most("weight", limit) } else { row.at_least("weight", 7_999 - limit) }
+  }))
+
+  var own = List.filled_by(16_000, at => {
+    input: List<Value> = [:category(if at < 8_000 { "near" } else { "far" }), :number(at % 8_000)]
+    Case { expected: table.outcome(input), input }
+  })
+
+  if each(false, true) { own.reverse() }
+  report = table.generate(own)
+  expect report.cases == own
+  expect report.caught.map(each => each.slip) == table.generate().caught.map(each => each.slip)
 }
