@@ -3,12 +3,13 @@
 // A case starts as a draft, which is a region whose inputs all catch the slips that it was given. A
 // later slip narrows a draft if it can, so one case often serves many.
 
+import ./catchers { deciders_of, find_catcher }
 import ./overlaps { split_disjoint_swaps }
 import ./regions { Region, is_within }
 import ./reports {
   Case, Catch, Report, credits_own_first, has_true_catches, lists_each_once, sets_swaps_apart,
 }
-import ./rules { Rule, Value, fit, outcome_of }
+import ./rules { Rule, Value, deciding_row, fit, outcome_of }
 import ./search { Comparison, catches, differ, is_harmless }
 import ./slips { Slip, likely_slips }
 
@@ -17,8 +18,7 @@ import ./slips { Slip, likely_slips }
 type Draft { region: Region, row: Size }
 
 fn Draft.new(take region: Region, rules: [Frozen<Rule>]) -> Draft {
-  sample = region.sample()
-  Draft { region, row: rules.find_where(rule => rule.matches(sample)) else rules.size }
+  Draft { row: deciding_row(rules, region.sample()), region }
 }
 
 // The report's cases begin with `own`, and a slip that one of those catches gets no other.
@@ -38,6 +38,7 @@ pub fn catch_slips(rules: [Frozen<Rule>], inputs: Region, own: [Case]) -> Report
   var drafts = List<Draft>(), caught = List<Catch>(), uncaught = List<Slip>()
   likely = likely_slips(rules)
   reached = inputs.count_reached(rules)
+  deciders = deciders_of(own, rules)
   for at, slip in likely {
     invariant lists_each_once(caught, uncaught, likely[..at])
     invariant credits_own_first(caught, own, rules)
@@ -66,7 +67,7 @@ pub fn catch_slips(rules: [Frozen<Rule>], inputs: Region, own: [Case]) -> Report
       continue
     }
 
-    case = own.find_where(each => comparison.differs_on(each.input)) else {
+    case = find_catcher(own, deciders, comparison) else {
       own.size + draft_for(edit drafts, comparison, difference)
     }
 

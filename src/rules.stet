@@ -37,6 +37,13 @@ pub fn outcome_of(rules: [Frozen<Rule>], input: [Value]) -> Text? {
   rules[at].outcome
 }
 
+// Returns the position of the first rule that matches, or the number of rules if none does.
+pub fn deciding_row(rules: [Frozen<Rule>], input: [Value]) -> Size {
+  claim decides(rules, result, input) or (result == rules.size and not any_matches(rules, input))
+
+  rules.find_where(rule => rule.matches(input)) else rules.size
+}
+
 // Whether every condition is on one of the first `fields` fields.
 pub spec fn Rule.fits(self, fields: Int) -> Bool {
   every condition in @conditions { condition.field < fields }

@@ -1,7 +1,7 @@
 // Finds the inputs whose outcome a slip changes.
 
 import ./regions { Region, is_in }
-import ./rules { Rule, Value, any_matches, fit, outcome_of }
+import ./rules { Rule, Value, any_matches, deciding_row, fit, outcome_of }
 import ./slips { Slip, can_make, slipped }
 
 // A table's rules beside the ones that a slip leaves. They agree on any input that isn't decided at
@@ -10,12 +10,17 @@ pub type Comparison {
   pub readonly right: [Frozen<Rule>],
   pub readonly wrong: List<Frozen<Rule>>,
   pub readonly row: Size,
+  last_row: Size,
 }
   claim start_alike(@right, @wrong, @row)
   claim every input: List<Value> {
     if differ(@right, @wrong, input) {
       matches_at(@right, @row, input) or matches_at(@wrong, @row, input)
     }
+  }
+
+  claim every input: List<Value> {
+    if differ(@right, @wrong, input) { deciding_row(@right, input) <= @last_row }
   }
 
 pub spec fn differ(ours: [Frozen<Rule>], theirs: [Frozen<Rule>], input: [Value]) -> Bool {
@@ -45,7 +50,12 @@ pub fn Comparison.new(rules: [Frozen<Rule>], slip: Slip) -> Comparison {
   claim identical(result.right, rules)
   claim identical(result.wrong, slipped(rules, slip))
 
-  Comparison { right: rules, wrong: slipped(rules, slip), row: slip.first_row() }
+  Comparison {
+    right: rules,
+    wrong: slipped(rules, slip),
+    row: slip.first_row(),
+    last_row: slip.last_row(rules.size),
+  }
 }
 
 // Whether the region has every field that either table tests.
@@ -53,12 +63,14 @@ pub spec fn Comparison.fits(self, region: Region) -> Bool {
   fit(@right, region.domains.size) and fit(@wrong, region.domains.size)
 }
 
-pub fn Comparison.differs_on(self, input: [Value]) -> Bool {
+pub fn Comparison.differs_on(self, input: [Value], decider: Size) -> Bool {
+  proved require decider == deciding_row(@right, input)
   claim result == differ(@right, @wrong, input)
 
-  // Most inputs miss the row, which is much quicker to find out.
-  if not matches_at(@right, @row, input) and not matches_at(@wrong, @row, input) { return false }
-  outcome_of(@right, input) != outcome_of(@wrong, input)
+  // Most inputs are decided out of the slip's reach or miss its row, which is quicker to find out.
+  if decider < @row or decider > @last_row { return false }
+  if decider > @row and not matches_at(@wrong, @row, input) { return false }
+  outcome_of(@right[decider..], input) != outcome_of(@wrong[@row..], input)
 }
 
 fn matches_at(rules: [Frozen<Rule>], row: Size, input: [Value]) -> Bool {

@@ -7,7 +7,7 @@ fn catcher(rows: [Row], slip: Slip) -> (Int, Int)? {
   table = written.rules_of(rows, fields)
   comparison = Comparison(table, slip)
   input = (try comparison.difference_in(Region { domains: written.domains_of(fields) })).sample()
-  expect comparison.differs_on(input)
+  expect comparison.differs_on(input, deciding_row(table, input))
 
   [:number(x), :number(y)] = input else panic("the input isn't two numbers")
   (x, y)

@@ -22,6 +22,17 @@ pub fn Slip.first_row(self) -> Size {
   }
 }
 
+// An input that gets past this row has the same outcome with the slip as without it. A row that may
+// match more than it did can take any input, even one that gets past all of the table's `rows`.
+pub fn Slip.last_row(self, rows: Size) -> Size {
+  match self {
+    :shifted_threshold(_, _) | :dropped_condition(_) => rows
+    :dropped_category(place, _) => place.row
+    :dropped_row(row) => row
+    :swapped_rows(earlier, later) => max(earlier, later)
+  }
+}
+
 // Whether the table has each row, condition, bound and category that the slip names.
 pub fn can_make(slip: Slip, rules: [Frozen<Rule>]) -> Bool {
   match slip {

@@ -1,6 +1,7 @@
 // Removes the cases that aren't needed. A case that was built for one slip becomes spare if cases
 // that were built later happen to catch all that it does.
 
+import ./catchers { are_deciders, deciders_of, find_catcher }
 import ./changes { Transition }
 import ./reports { Case, Report, has_true_catches }
 import ./rules { Rule }
@@ -16,15 +17,19 @@ pub fn trim(edit report: Report, rules: [Frozen<Rule>], own_count: Size) {
   claim every case in report.cases { (old report).cases.has(case) }
   claim every case in own_count..report.cases.size { is_needed(case, report, rules) }
 
+  var deciders = deciders_of(report.cases, rules)
+
   // A case that's needed stays needed when others go, so one pass is enough.
   for case in reverse own_count..report.cases.size {
     // Every catch stays true throughout, which is why none is lost.
     invariant case <= report.cases.size and has_true_catches(report, rules)
     invariant every done in case..report.cases.size { is_needed(done, report, rules) }
+    invariant are_deciders(deciders, report.cases, rules)
 
     spec before = report
-    if hand_over(edit report, rules, case) {
+    if hand_over(edit report, deciders, rules, case) {
       remove_case(edit report, case)
+      _ = deciders.remove(case)
       prove every done in case..report.cases.size { is_needed(done, report, rules) } by {
         stays_needed(done, case, before, report, rules)
       }
@@ -58,7 +63,9 @@ pub fn trim_around_changes(
     is_sole_example(case, shown) or is_needed(case, report, rules)
   }
 
+  var deciders = deciders_of(report.cases, rules)
   for case in reverse own_count..end {
+    invariant are_deciders(deciders, report.cases, rules)
     invariant case <= report.cases.size
       and are_in_step(report.cases, shown, (old report).cases, old shown)
     invariant has_true_catches(report, rules)
@@ -72,8 +79,9 @@ pub fn trim_around_changes(
 
     spec before = report
     spec shown_before = shown
-    if not shows_alone(shown, case) and hand_over(edit report, rules, case) {
+    if not shows_alone(shown, case) and hand_over(edit report, deciders, rules, case) {
       remove_case(edit report, case)
+      _ = deciders.remove(case)
       _ = shown.remove(case)
       prove every done in case..report.cases.size {
         if is_needed(done + 1, before, rules) { is_needed(done, report, rules) }
@@ -117,8 +125,8 @@ spec fn are_in_step(
 
 // Credits each of a case's catches to another case. Stops and returns false at one that no other
 // case makes.
-fn hand_over(edit report: Report, rules: [Frozen<Rule>], case: Size) -> Bool {
-  proved require has_true_catches(report, rules)
+fn hand_over(edit report: Report, deciders: [Size], rules: [Frozen<Rule>], case: Size) -> Bool {
+  proved require has_true_catches(report, rules) and are_deciders(deciders, report.cases, rules)
   claim has_true_catches(report, rules) and has_same_slips(report, old report)
   claim identical(report.cases, (old report).cases) and keeps_credits(report, old report, case)
   claim result or is_needed(case, report, rules)
@@ -129,18 +137,11 @@ fn hand_over(edit report: Report, rules: [Frozen<Rule>], case: Size) -> Bool {
   for at in 0..report.caught.size {
     if report.caught[at].case != case { continue }
     comparison = Comparison(rules, report.caught[at].slip)
-    report.caught[at].case = other_catcher(report.cases, comparison, case) else return false
+    report.caught[at].case =
+      find_catcher(report.cases, deciders, comparison, case) else return false
   }
 
   true
-}
-
-fn other_catcher(cases: [Case], comparison: Comparison, excluded: Size) -> Size? {
-  for at, case in cases {
-    if at != excluded and comparison.differs_on(case.input) { return at }
-  }
-
-  none
 }
 
 fn remove_case(edit report: Report, case: Size) {

@@ -1,0 +1,44 @@
+// Finds a case that catches a slip. There may be tens of thousands of cases and as many slips, so
+// the row that decides each case is worked out just once. That alone rules most cases out.
+
+import ./reports { Case }
+import ./rules { Rule, deciding_row }
+import ./search { Comparison, differ }
+
+pub fn deciders_of(cases: [Case], rules: [Frozen<Rule>]) -> List<Size> {
+  claim are_deciders(result, cases, rules)
+
+  cases.map(case => deciding_row(rules, case.input))
+}
+
+pub spec fn are_deciders(deciders: [Size], cases: [Case], rules: [Frozen<Rule>]) -> Bool {
+  deciders.size == cases.size
+    and every at, case in cases { deciders[at] == deciding_row(rules, case.input) }
+}
+
+// Returns the position of the first case that catches the slip, other than `excluded`.
+pub fn find_catcher(
+  cases: [Case],
+  deciders: [Size],
+  comparison: Comparison,
+  excluded: Size? = none,
+) -> Size? {
+  proved require are_deciders(deciders, cases, comparison.right)
+  claim if result is some(at) {
+    at < cases.size
+      and at != excluded
+      and differ(comparison.right, comparison.wrong, cases[at].input)
+  }
+
+  claim if result is none {
+    every at, case in cases {
+      at == excluded or not differ(comparison.right, comparison.wrong, case.input)
+    }
+  }
+
+  for at, case in cases {
+    if comparison.differs_on(case.input, deciders[at]) and at != excluded { return at }
+  }
+
+  none
+}
