@@ -45,6 +45,22 @@ fn ascending_saved_cases() -> Bool {
     and edit_report.report.cases == every_weight()
 }
 
+fn tiers_with_countries() -> Bool {
+  countries = List.filled_by(200, at => "country {at}")
+  fields = [Field.categories("country", countries), Field.numbers("w", 0, 29_999)]
+  rows = List.filled_by(300, at => {
+    Row("tier {at}").one_of("country", countries[..27]).at_most("w", 100 * at + 99)
+  })
+
+  has_sizes(Table.new(fields, rows).generate(), 54_448, 2, 0)
+}
+
+fn checklist() -> Bool {
+  fields = List.filled_by(300, at => Field.categories("f{at}", ["no", "yes"]))
+  rows = List.filled_by(300, at => Row("reason {at}").one_of("f{at}", ["yes"]))
+  has_sizes(Table.new(fields, rows + [Row("ok")]).generate(), 45_751, 0, 0)
+}
+
 fn main() -> u8 {
   [name] = Env.args() else panic("name one input")
   start = Clock.monotonic()
@@ -52,6 +68,8 @@ fn main() -> u8 {
     "grid" => checks_below_grid()
     "sweep" => ascending_cases()
     "saved_sweep" => ascending_saved_cases()
+    "countries" => tiers_with_countries()
+    "flags" => checklist()
     else => panic("there's no such input")
   }
 

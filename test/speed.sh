@@ -8,6 +8,6 @@ built=$(mktemp -d tmp/speed_XXXXXX)
 trap 'rm -rf "$built"' EXIT
 
 stet build bench/ordinary.stet -o "$built/ordinary"
-for input in grid sweep saved_sweep; do
+for input in grid sweep saved_sweep countries flags; do
   (ulimit -t 10; exec "$built/ordinary" $input) || { echo "$input is wrong or too slow"; exit 1; }
 done
