@@ -206,3 +206,43 @@ test "many own cases leave the slips where they were, and are quick in any order
   expect report.cases == own
   expect report.caught.map(each => each.slip) == table.generate().caught.map(each => each.slip)
 }
+
+test "tiers that each name much the same long list don't stall the search" {
+  is_rising = each(false, true)
+  var rng = random.new(if is_rising { 1 } else { 2 })
+  countries = List.filled_by(100, at => "country {at}")
+  rows = List.filled_by(300, at => {
+    row = Row("tier {at}").one_of("country", countries[..40] + [countries[40 + rng.below(3)]])
+    limit = 100 * at + 10 + rng.below(80)
+    if is_rising { row.at_most("weight", limit) } else { row.at_least("weight", 29_999 - limit) }
+  })
+
+  fields = [Field.categories("country", countries), Field.numbers("weight", 0, 29_999)]
+  table = Table.new(fields, rows)
+  edit_report = table.compare(table)
+  expect edit_report.changes.is_empty() and edit_report.report.caught.size == table.slips().size
+}
+
+test "a checklist whose rows share no field doesn't stall the search" {
+  var rng = random.new(each(1, 2, 3))
+  var fields = List<Field>()
+  rows = List.filled_by(160, at => {
+    var row = Row("reason {at}")
+    for _ in 0..1 + rng.below(2) {
+      name = "field {fields.size}"
+      if rng.below(4) == 0 {
+        fields.push(Field.numbers(name, 0, 9))
+        row = row.at_least(name, 1 + rng.below(8))
+      } else {
+        fields.push(Field.categories(name, ["no", "yes"]))
+        row = row.one_of(name, [["no", "yes"][rng.below(2)]])
+      }
+    }
+
+    row
+  })
+
+  table = Table.new(fields, rows)
+  edit_report = table.compare(table)
+  expect edit_report.changes.is_empty() and edit_report.report.caught.size == table.slips().size
+}
