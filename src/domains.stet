@@ -3,7 +3,9 @@
 import ./rules { Test, Value }
 
 pub data Range { low: Int, high: Int } where low <= high
-pub data Choice { names: Set<Text> } where names.size > 0
+
+// The names are Frozen because a search copies every field's domain in order to narrow one.
+pub data Choice { names: Frozen<Set<Text>> } where names.size > 0
 
 // A domain is never empty.
 pub type Domain = numbers(Range) | categories(Choice)
@@ -120,5 +122,5 @@ pub fn numbers(low: Int, high: Int) -> Domain? {
 }
 
 pub fn categories(take names: Set<Text>) -> Domain? {
-  if names.is_empty() { none } else { :categories(Choice { names }) }
+  if names.is_empty() { none } else { :categories(Choice { names: Frozen.of(names) }) }
 }

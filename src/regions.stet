@@ -83,6 +83,7 @@ pub fn Region.matching(self, rule: Rule) -> Region? {
       part.has(input) == (@has(input) and rule.conditions[..at].all(each => each.holds(input)))
     }
 
+    if part.domains[condition.field].must_pass(condition.test) { continue }
     part = try part.passing(condition)
   }
 
@@ -107,7 +108,7 @@ pub fn Region.may_match(self, rule: Rule) -> Bool {
     if @has(input) and rule.matches(input) { result }
   }
 
-  rule.conditions.all(condition => @domains[condition.field].can_pass(condition.test))
+  rule.all_conditions(condition => @domains[condition.field].can_pass(condition.test))
 }
 
 pub fn Region.must_match(self, rule: Rule) -> Bool {
@@ -116,7 +117,7 @@ pub fn Region.must_match(self, rule: Rule) -> Bool {
     if result and @has(input) { rule.matches(input) }
   }
 
-  rule.conditions.all(condition => @domains[condition.field].must_pass(condition.test))
+  rule.all_conditions(condition => @domains[condition.field].must_pass(condition.test))
 }
 
 // Returns a part of the region in which none of the rules matches, or none if they cover all of it.
@@ -140,6 +141,9 @@ pub fn Region.avoiding(self, rules: [Frozen<Rule>]) -> Region? {
 
   claim terminates
 
+  if rules.any(rule => @must_match(rule)) { return none }
+  if @avoiding_greedily(rules) is some(part) { return part }
+
   var pending: List<Branch> = [Branch(self, rules)]
   crowding = crowding_of(rules, @domains.size)
   var weights = copy crowding
@@ -161,6 +165,32 @@ pub fn Region.avoiding(self, rules: [Frozen<Rule>]) -> Region? {
   }
 
   none
+}
+
+// Takes the first way out of each rule, and gives up at a dead end. That's usually enough, and
+// takes one pass, where the full search takes one for each rule. Like that search, it starts from
+// the last.
+fn Region.avoiding_greedily(self, rules: [Frozen<Rule>]) -> Region? {
+  proved require fit(rules, @domains.size)
+  claim if result is some(part) { part.domains.size == @domains.size }
+  claim every input: List<Value> {
+    if is_in(result, input) { @has(input) and not any_matches(rules, input) }
+  }
+
+  var part = self
+  for at, rule in reverse rules {
+    invariant part.domains.size == @domains.size
+    invariant every input: List<Value> {
+      if part.has(input) { @has(input) and not any_matches(rules[at..], input) }
+    }
+
+    if not part.may_match(rule) { continue }
+    way_out =
+      try rule.conditions.first_where(each => not part.domains[each.field].must_pass(each.test))
+    part.domains[way_out.field] = try part.domains[way_out.field].failing(way_out.test)
+  }
+
+  part
 }
 
 // For each rule, returns how many conditions there are on its least tested field. A rule that has a

@@ -68,7 +68,8 @@ fn shortened(domain: Domain, named: Set<Text>) -> Domain {
 
   :categories(choice) = domain else return domain
   first = choice.names.keys().first_where(name => not named.has(name)) else return domain
-  :categories(Choice { names: choice.names.filter(name => name == first or named.has(name)) })
+  names = choice.names.filter(name => name == first or named.has(name))
+  :categories(Choice { names: Frozen.of(names) })
 }
 
 // Whether the rules name no category but these.
