@@ -1,7 +1,7 @@
 // A set of inputs, in which each field ranges over a domain of its own.
 
 import ./domains { Domain }
-import ./rules { Condition, Rule, Value, any_matches, fit }
+import ./rules { Condition, Rule, Test, Value, any_matches, fit }
 
 pub data Region { domains: List<Domain> }
 
@@ -108,7 +108,7 @@ pub fn Region.may_match(self, rule: Rule) -> Bool {
     if @has(input) and rule.matches(input) { result }
   }
 
-  rule.all_conditions(condition => @domains[condition.field].can_pass(condition.test))
+  @all_tests(rule, (domain, test) => domain.can_pass(test))
 }
 
 pub fn Region.must_match(self, rule: Rule) -> Bool {
@@ -117,7 +117,18 @@ pub fn Region.must_match(self, rule: Rule) -> Bool {
     if result and @has(input) { rule.matches(input) }
   }
 
-  rule.all_conditions(condition => @domains[condition.field].must_pass(condition.test))
+  @all_tests(rule, (domain, test) => domain.must_pass(test))
+}
+
+// Whether `holds` is true of each of the rule's tests, with its field's domain. The thresholds go
+// first, since a list can be slow to check.
+inline fn Region.all_tests(self, rule: Rule, holds: fn(Domain, Test) -> Bool) -> Bool {
+  proved require rule.fits(@domains.size)
+
+  rule.conditions.all(each => each.test is :one_of(_) or holds(@domains[each.field], each.test))
+    and rule.conditions.all(each => {
+      each.test is not :one_of(_) or holds(@domains[each.field], each.test)
+    })
 }
 
 // Returns a part of the region in which none of the rules matches, or none if they cover all of it.

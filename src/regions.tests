@@ -1,5 +1,4 @@
 import ./domains
-import ./rules { Test }
 
 fn square(low: Int, high: Int) -> Region {
   side = domains.numbers(low, high) else panic("the side is empty")

@@ -25,12 +25,6 @@ pub fn Rule.matches(self, input: [Value]) -> Bool {
   @conditions.all(condition => condition.holds(input))
 }
 
-// Whether every condition is accepted. The thresholds go first, since a list can be slow to check.
-pub inline fn Rule.all_conditions(self, accepts: fn(Condition) -> Bool) -> Bool {
-  @conditions.all(each => each.test is :one_of(_) or accepts(each))
-    and @conditions.all(each => each.test is not :one_of(_) or accepts(each))
-}
-
 // Returns the outcome of the first rule that matches, or none if no rule does. The rules are Frozen
 // so that the table for each slip can share those that it leaves alone.
 pub fn outcome_of(rules: [Frozen<Rule>], input: [Value]) -> Text? {
