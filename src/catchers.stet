@@ -2,7 +2,7 @@
 // the row that decides each case is worked out just once. That alone rules most cases out.
 
 import ./reports { Case }
-import ./rules { Rule, deciding_row }
+import ./rules { Rule, deciding_row, is_decider }
 import ./search { Comparison, differ }
 
 pub fn deciders_of(cases: [Case], rules: [Frozen<Rule>]) -> List<Size> {
@@ -13,7 +13,7 @@ pub fn deciders_of(cases: [Case], rules: [Frozen<Rule>]) -> List<Size> {
 
 pub spec fn are_deciders(deciders: [Size], cases: [Case], rules: [Frozen<Rule>]) -> Bool {
   deciders.size == cases.size
-    and every at, case in cases { deciders[at] == deciding_row(rules, case.input) }
+    and every at, case in cases { is_decider(deciders[at], rules, case.input) }
 }
 
 // Returns the position of the first case that catches the slip, other than `excluded`.

@@ -56,13 +56,8 @@ pub fn catch_slips(rules: [Frozen<Rule>], inputs: Region, own: [Case]) -> Report
 
     // Without the lemma the proof takes a long search, which an importer would have to repeat.
     proof reports.can_list_next(caught, uncaught, likely, at)
-    if slip.first_row() >= reached {
-      uncaught.push(slip)
-      continue
-    }
-
     comparison = Comparison(rules, slip)
-    difference = comparison.difference_in(inputs) else {
+    difference = comparison.difference_in_reach(inputs, reached) else {
       uncaught.push(slip)
       continue
     }

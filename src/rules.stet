@@ -39,7 +39,7 @@ pub fn outcome_of(rules: [Frozen<Rule>], input: [Value]) -> Text? {
 
 // Returns the position of the first rule that matches, or the number of rules if none does.
 pub fn deciding_row(rules: [Frozen<Rule>], input: [Value]) -> Size {
-  claim decides(rules, result, input) or (result == rules.size and not any_matches(rules, input))
+  claim is_decider(result, rules, input)
 
   rules.find_where(rule => rule.matches(input)) else rules.size
 }
@@ -66,4 +66,9 @@ pub spec fn decides(rules: [Frozen<Rule>], row: Int, input: [Value]) -> Bool {
   0 <= row < rules.size
     and rules[row].matches(input)
     and every above in 0..row { not rules[above].matches(input) }
+}
+
+// Whether `row` is the first that matches, or is just past the last if none does.
+pub spec fn is_decider(row: Int, rules: [Frozen<Rule>], input: [Value]) -> Bool {
+  decides(rules, row, input) or (row == rules.size and not any_matches(rules, input))
 }

@@ -1,7 +1,7 @@
 // Finds the inputs whose outcome a slip changes.
 
 import ./regions { Region, is_in }
-import ./rules { Rule, Value, any_matches, deciding_row, fit, outcome_of }
+import ./rules { Rule, Value, any_matches, fit, is_decider, outcome_of }
 import ./slips { Slip, can_make, slipped }
 
 // A table's rules beside the ones that a slip leaves. They agree on any input that isn't decided at
@@ -20,7 +20,9 @@ pub type Comparison {
   }
 
   claim every input: List<Value> {
-    if differ(@right, @wrong, input) { deciding_row(@right, input) <= @last_row }
+    if differ(@right, @wrong, input) and @last_row < @right.size {
+      any row in 0..@last_row + 1 { @right[row].matches(input) }
+    }
   }
 
 pub spec fn differ(ours: [Frozen<Rule>], theirs: [Frozen<Rule>], input: [Value]) -> Bool {
@@ -64,7 +66,7 @@ pub spec fn Comparison.fits(self, region: Region) -> Bool {
 }
 
 pub fn Comparison.differs_on(self, input: [Value], decider: Size) -> Bool {
-  proved require decider == deciding_row(@right, input)
+  proved require is_decider(decider, @right, input)
   claim result == differ(@right, @wrong, input)
 
   // Most inputs are decided out of the slip's reach or miss its row, which is quicker to find out.
@@ -90,6 +92,22 @@ pub fn Comparison.difference_in(self, region: Region) -> Region? {
   }
 
   disputed(region, @right, @wrong, @row) else disputed(region, @wrong, @right, @row)
+}
+
+// The same, where no input gets past the first `reached` rows. A slip below those needs no search.
+pub fn Comparison.difference_in_reach(self, region: Region, reached: Size) -> Region? {
+  proved require @fits(region)
+  proved require reached == @right.size or region.is_covered_by(@right, reached)
+  claim if result is some(part) { part.domains.size == region.domains.size }
+  claim every input: List<Value> {
+    if is_in(result, input) { region.has(input) and differ(@right, @wrong, input) }
+  }
+
+  claim every input: List<Value> {
+    if result is none and region.has(input) { not differ(@right, @wrong, input) }
+  }
+
+  if reached <= @row < @right.size { none } else { @difference_in(region) }
 }
 
 // Returns a part of the region that `ours` decides at `row`, and to which `theirs` gives another

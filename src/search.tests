@@ -1,3 +1,4 @@
+import ./rules { deciding_row }
 import ./slips { Place }
 import ./written { Field, Row }
 
