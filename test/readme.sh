@@ -1,6 +1,6 @@
 #!/bin/sh
 # Runs each of README.md's examples, which has to print what's shown there. They import the package in
-# place, since adding it is slow. slow/importer.sh does that.
+# place, since adding it is slow. test/importer.sh does that.
 set -e
 cd "$(dirname "$0")/.."
 mkdir -p tmp

@@ -3,8 +3,7 @@
 # processor time, since other scripts run beside this one.
 set -e
 cd "$(dirname "$0")/.."
-mkdir -p tmp
-built=$(mktemp -d tmp/speed_XXXXXX)
+built=$(mktemp -d)
 trap 'rm -rf "$built"' EXIT
 
 stet build bench/ordinary.stet -o "$built/ordinary"
