@@ -134,12 +134,11 @@ test "keeping 20,000 postcodes and gaining 20,000 doesn't stall the search for c
   expect changes.count(change => change.before is :not_allowed) == 151
 }
 
-// A row for each leaf of a decision tree over the first six fields, each with an outcome of its
-// own.
-fn tree(edit rng: random.Rng, leaves: Int) -> List<Row> {
-  var boxes: List<List<(Int, Int)>> = [List.filled(6, (0, 99))]
+// A row for each leaf of a decision tree over the first `sides` fields, with an outcome of its own.
+fn tree(edit rng: random.Rng, sides: Size, leaves: Int) -> List<Row> {
+  var boxes: List<List<(Int, Int)>> = [List.filled(sides, (0, 99))]
   while boxes.size < leaves {
-    (at, field) = (rng.below(boxes.size), rng.below(6))
+    (at, field) = (rng.below(boxes.size), rng.below(sides))
     (low, high) = boxes[at][field]
     if low == high { continue }
 
@@ -164,7 +163,7 @@ test "rows that a grid or a tree hides are all found to do nothing, however many
   set_time_limit(60s)
 
   var rng = random.new(each(1, 2, 3))
-  var cover = if each(false, true) { tree(edit rng, 50) } else { grid(3, 4) }
+  var cover = if each(false, true) { tree(edit rng, 6, 50) } else { grid(3, 4) }
   var hidden = List.filled_by(40, at => {
     Row("refuse {at}")
       .at_least("field {7 + 2 * at}", 1 + rng.below(99))
@@ -245,4 +244,12 @@ test "a checklist whose rows share no field doesn't stall the search" {
   table = Table.new(fields, rows)
   edit_report = table.compare(table)
   expect edit_report.changes.is_empty() and edit_report.report.caught.size == table.slips().size
+}
+
+test "a deep tree doesn't stall the search, though its rows don't show which cut came first" {
+  var rng = random.new(each(1, 2, 3))
+  rows = tree(edit rng, 40, 200)
+  fields = List.filled_by(40, at => Field.numbers("field {at}", 0, 99))
+  report = Table.new(fields, rows + [Row("ask a clerk")]).generate()
+  expect report.harmless.filter(slip => slip is :dropped_row(_)) == [:dropped_row(200)]
 }
