@@ -156,7 +156,7 @@ pub fn Region.avoiding(self, rules: [Frozen<Rule>]) -> Region? {
   if @avoiding_greedily(rules) is some(part) { return part }
 
   var pending: List<Branch> = [Branch(self, rules)]
-  crowding = crowding_of(rules, @domains.size)
+  crowding = pending[0].crowding(rules)
   var weights = copy crowding
   while pending.pop() is some(branch) {
     invariant every each in pending { each.lists_matches(rules) and is_within(each.region, self) }
@@ -202,24 +202,6 @@ fn Region.avoiding_greedily(self, rules: [Frozen<Rule>]) -> Region? {
   }
 
   part
-}
-
-// For each rule, returns how many conditions there are on its least tested field. A rule that has a
-// field to itself can be failed there without making it harder to fail any other.
-fn crowding_of(rules: [Frozen<Rule>], fields: Size) -> List<F64> {
-  proved require fit(rules, fields)
-  claim result.size == rules.size
-
-  var counts = List.filled(fields, 0.0)
-  for rule in rules {
-    for condition in rule.conditions { counts[condition.field] += 1.0 }
-  }
-
-  rules.map(rule => {
-    var least = F64.max_value()
-    for condition in rule.conditions { least = min(least, counts[condition.field]) }
-    least
-  })
 }
 
 // Returns how many of the rules, from the top, some input gets to. If there are more below those,
@@ -287,6 +269,33 @@ fn Branch.without_cleared(self, rules: [Frozen<Rule>]) -> Branch {
   Branch { region: @region, rows: Frozen.of(rows) }
 }
 
+// Returns how many conditions the listed rules have on each field.
+fn Branch.count_conditions(self, rules: [Frozen<Rule>]) -> List<F64> {
+  proved require @fits(rules)
+  claim result.size == @region.domains.size
+
+  var counts = List.filled(@region.domains.size, 0.0)
+  for row in @rows {
+    for condition in rules[row].conditions { counts[condition.field] += 1.0 }
+  }
+
+  counts
+}
+
+// For each rule, returns how many conditions there are on its least tested field. A rule that has a
+// field to itself can be failed there without making it harder to fail any other.
+fn Branch.crowding(self, rules: [Frozen<Rule>]) -> List<F64> {
+  proved require @fits(rules)
+  claim result.size == rules.size
+
+  counts = @count_conditions(rules)
+  rules.map(rule => {
+    var least = F64.max_value()
+    for condition in rule.conditions { least = min(least, counts[condition.field]) }
+    least
+  })
+}
+
 // A rule that leaves no choice comes before any other, whatever their weights.
 //
 // Of rules that are equally tight, this picks the last. Later rows tend to be broader, as tiers
@@ -317,7 +326,28 @@ fn Branch.split(self, rules: [Frozen<Rule>], row: Size) -> List<Branch> {
   }
 
   rows = Frozen.of(@rows.filter(other => other != row))
-  @region.parts_failing(rules[row]).reversed().map(region => Branch { region, rows })
+  @region.parts_failing(@busiest_first(rules, row))
+    .reversed()
+    .map(region => Branch { region, rows })
+}
+
+// Returns the rule with just the conditions that can still fail, and those on the most tested
+// fields first. The leaves of a decision tree are then divided where the tree itself was, and not
+// across its branches, each piece of which would have to be searched by itself.
+fn Branch.busiest_first(self, rules: [Frozen<Rule>], row: Size) -> Rule {
+  proved require row < rules.size and @fits(rules)
+  claim result.fits(@region.domains.size) and result.conditions.size <= rules[row].conditions.size
+  claim every input: List<Value> {
+    if @region.has(input) { result.matches(input) == rules[row].matches(input) }
+  }
+
+  counts = @count_conditions(rules)
+  open = rules[row].conditions.filter(each => not @region.domains[each.field].must_pass(each.test))
+
+  // Looking a count up inside the sort would make the proofs rest on an assumed claim of std's.
+  var ranked = open.map(each => (counts[each.field], each))
+  ranked.sort_by(pair => -pair.0)
+  Rule { conditions: ranked.map(pair => pair.1), outcome: "" }
 }
 
 // The most steps that it can take to search the branches.
