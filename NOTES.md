@@ -31,4 +31,5 @@
 - "No row matches" is an outcome of its own, which differs from every row's.
 - A threshold isn't shifted past either end of Int. That would change nothing, or be the same as dropping the row.
 - A renamed field counts as a missing one, so the edit is refused. A renamed category is one value lost and another gained.
+- An `EditReport` that was saved as JSON without `widened_fields` can still be read, and that list is then empty.
 - Saved cases are checked against the old table even if they're about to be retired.

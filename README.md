@@ -177,6 +177,7 @@ Of `compare`, for every edit:
 - Every listed change really happens, with those rows and outcomes, on the case that it names and on no earlier one. So it names the first of yours that shows it, if any does.
 - Each saved case is rightly said to be kept, updated or retired. Those that weren't retired begin the report, in order and with their values. For a new field of numbers, they get the allowed number nearest to zero.
 - The narrowed fields are just those that lost a value, in the old order. A case is only retired because of one of them, and only updated if it shows a listed change.
+- The widened fields are just those of the old table that gained a value, in the old order. Each is given with every value that it gained, and no other. No category is given twice, and numbers come as one or two separate ranges, with the lower first.
 - The report's cases and its three lists of slips are right for the new table, as those of `generate` are.
 - No added case is spare: each is the only one that catches some slip or shows some change.
 - If there are no changes, the report is what `generate` gives for the cases that were carried over. A table that's compared with itself has no changes, and gets what `generate` gives for the saved cases.
@@ -204,24 +205,37 @@ The slips that a table lists, and the cases and changes in its reports, are prov
 ### Only tested
 - The wording of descriptions and failures, including which field a value is shown with.
 - That a hand-made slip which is the table's is accepted, when `slips()` doesn't list it.
-- The order of the slips, in `slips()` and in a report's lists, and of the generated cases.
+- The order of the slips, in `slips()` and in a report's lists, of the generated cases, and of the categories in a gain.
 - Which values a case gets when several would do, and that an added field gets its first category.
-- That the searches for slips and for changes stay quick when unrelated rows are mixed in with rows that cover every input, and when a field has 40,000 categories.
+- That the searches for slips and for changes stay quick on the kinds of input in the first table under Speed, when unrelated rows are mixed in with rows that cover every input, and when a field has 40,000 categories.
 
 The tests also compare reports with a model that tries every slip on every input of a small table. Its tables have up to four fields, with negative domains, domains of one value, several category fields and the ends of Int. In a domain that's too wide to list, it tries the ends and the numbers near each threshold. A second model tries every input on both sides of an edit to such a table.
 
 ## Speed
-The width of a range doesn't matter, and nor do categories that no row names. The number of rows does, since every pair is swapped. In test/large.stet, a table of 100 rows takes under half a second, one of 300 takes up to 4 seconds, and one of 1,000 takes up to about 100 seconds and 100 MB.
+The times are from `stet build`, on one core. The width of a range doesn't matter, and nor do categories that no row names. The number of rows does, since every pair is swapped. In test/large.stet, a table of 100 rows takes about a tenth of a second, and one of 300 up to 2 seconds.
 
-A long list costs time too, since each of its categories needs a case. A list of 2,000 takes about a second, and one of 10,000 about 40 seconds.
+| Input | `generate` |
+|-|-|
+| A full grid of 64 prices, with 60 unrelated checks below it | Under a tenth of a second |
+| A decision tree of 100 rows, with 50 such checks below it | About a tenth of a second |
+| 300 weight tiers, with 30,000 own cases in ascending or descending order | Under a second |
+| 300 weight tiers that each name the same 27 countries | About a second |
+| 100 weight tiers that each name the same 199 countries | About 4 seconds |
+| 300 yes-or-no flags, with a row and an outcome for each | About a second |
+
+test/speed.sh holds the first, third, fourth and last of those to ten seconds each.
 
 Comparing costs what `generate` does for the new table with your saved cases, plus a search for each pair of an old row and a new one. The width of a range doesn't matter here either. In test/large.stet:
 
 | Edit | 100 rows | 300 rows |
 |-|-|-|
-| One row is removed, and every case of the old report was saved | Under half a second | Up to about 6 seconds |
-| Every row of an overlapping table is rewritten | Under a second, for 6,600 changes | About 15 seconds and 55 MB, for 57,000 changes |
+| One row is removed, and every case of the old report was saved | Under a tenth of a second | Up to about a second |
+| Every row of an overlapping table is rewritten | Under half a second, for 6,600 changes | About 6 seconds and 50 MB, for 57,000 changes |
 
 An input shows at most one change, so a report has at least as many cases as there are changes.
 
-Whether earlier rows hide a slip or a change is as hard a question as satisfiability, and the search has no limit, since giving up could list a slip as harmless when it isn't, or miss a change. Generating for 300 random rows over 70 yes-or-no fields takes about 40 seconds, and a more tangled table can take far longer.
+### What's still slow
+- **Many more rows.** Twice the rows take about eight times as long. In test/large.stet, 1,000 rows take from 4 seconds to a minute, and up to 130 MB. A checklist of 600 flags takes about 10 seconds, and 1,000 tiers with 100,000 own cases about 30.
+- **Long lists.** Each category in each row's list needs a case. A list of 2,000 takes about a second, and one of 10,000 about 25 seconds. So do 100 rows that each list 500 postcodes.
+- **Rows that are hidden by a grid or a tree which doesn't cover every input.** If the tree above and its 50 checks are all for adults only, they take about 4 seconds.
+- **Tangled rows.** Whether earlier rows hide a slip or a change is as hard a question as satisfiability, and the search has no limit, since giving up could list a slip as harmless when it isn't, or miss a change. Generating for 300 random rows over 70 yes-or-no fields takes about a minute, and a more tangled table can take far longer.
