@@ -213,6 +213,7 @@ pub fn Region.count_reached(self, rules: [Frozen<Rule>]) -> Size {
 
   var low: Size = 0, high = rules.size
   while low < high {
+    // The upper end only moves to a number of rules that has been found to cover the region.
     invariant high == rules.size or @is_covered_by(rules, high)
     decreases high - low
 

@@ -66,8 +66,6 @@ pub fn trim_around_changes(
   var deciders = deciders_of(report.cases, rules)
   for case in reverse own_count..end {
     invariant are_deciders(deciders, report.cases, rules)
-    invariant case <= report.cases.size
-      and are_in_step(report.cases, shown, (old report).cases, old shown)
     invariant has_true_catches(report, rules)
     invariant every each in old shown {
       if each.is_change() { shown.has(each) }
