@@ -1,4 +1,4 @@
-import ruleslips { Case, Change, EditReport, Field, Row, Table }
+import ruleslips { Case, Change, EditReport, Field, Row, Table, Widening }
 import ./panics { panics }
 import ./samples { case, fare_fields, fare_rows, fares, longer_youth }
 
@@ -16,6 +16,24 @@ test "a moved bound is one change, on the first saved case that shows it" {
   expect in_words(longer_youth(), edit_report)
     == ["age = 26, pass = staff: full (row 3) -> reduced (row 2)"]
   expect edit_report.narrowed_fields.is_empty()
+}
+
+test "a range that's widened at both ends is one change, though it updates a case at each" {
+  var rows = fare_rows()
+  rows[1] = Row("reduced").between("age", 10, 30).one_of("pass", ["student", "staff"])
+  edited = Table.new(fare_fields(), rows)
+  edit_report = fares().compare(edited, [case(28, "staff", "full"), case(12, "student", "full")])
+  expect edit_report.fates == [:updated(0, "full", "reduced"), :updated(1, "full", "reduced")]
+  expect in_words(edited, edit_report)
+    == ["age = 28, pass = staff: full (row 3) -> reduced (row 2)"]
+}
+
+test "a renamed outcome is one change, and updates just the cases that expected it" {
+  edited = Table.new(fare_fields(), fare_rows()[..2] + [Row("adult")])
+  edit_report = fares().compare(edited, [case(2, "none", "free"), case(40, "none", "full")])
+  expect edit_report.fates == [:kept(0), :updated(1, "full", "adult")]
+  expect in_words(edited, edit_report) == ["age = 40, pass = none: full (row 3) -> adult (row 3)"]
+  expect edit_report.narrowed_fields.is_empty() and edit_report.widened_fields.is_empty()
 }
 
 test "a new first row is a change from each row whose outcome it takes over" {
@@ -44,6 +62,23 @@ test "a new category is a change to each row that decides it" {
   expect in_words(edited, edit_report) == [
     "age = 0, pass = guest: (not allowed) -> free (row 1)",
     "age = 5, pass = guest: (not allowed) -> full (row 3)",
+  ]
+}
+
+test "a renamed category is one value lost and another gained" {
+  fields = [fare_fields()[0], Field.categories("pass", ["none", "pupil", "staff"])]
+  var rows = fare_rows()
+  rows[1] = Row("reduced").between("age", 16, 25).one_of("pass", ["pupil", "staff"])
+  saved = [case(20, "student", "reduced"), case(20, "staff", "reduced")]
+  edit_report = fares().compare(Table.new(fields, rows), saved)
+  expect edit_report.narrowed_fields == ["pass"]
+  expect edit_report.widened_fields == [Widening { field: "pass", gained: :categories(["pupil"]) }]
+  expect edit_report.fates == [:retired("pass"), :kept(0)]
+  expect edit_report.report.cases[0] == saved[1]
+  expect edit_report.changes.map(change => (change.before, change.after)) == [
+    (:not_allowed, :row(0, "free")),
+    (:not_allowed, :row(1, "reduced")),
+    (:not_allowed, :row(2, "full")),
   ]
 }
 
@@ -102,6 +137,17 @@ test "losing the last row is a change, and so is getting it back" {
   back = edited.compare(fares(), there.report.cases[..1])
   expect in_words(fares(), back) == ["age = 40, pass = none: (no row matches) -> full (row 3)"]
   expect there.narrowed_fields.is_empty() and back.narrowed_fields.is_empty()
+}
+
+test "removing every row is a change from each, and leaves just the cases that show them" {
+  edit_report = fares().compare(Table.new(fare_fields(), []))
+  expect edit_report.changes.map(change => (change.before, change.after))
+    == [(:row(0, "free"), :no_row), (:row(1, "reduced"), :no_row), (:row(2, "full"), :no_row)]
+
+  report = edit_report.report
+  expect report.cases.size == 3 and report.cases.all(each => each.expected is none)
+  expect report.caught.is_empty() and report.harmless.is_empty()
+  expect report.disjoint_swaps.is_empty()
 }
 
 test "a row on an added field changes a case that's carried over" {

@@ -124,3 +124,17 @@ test "a swap of rows that never overlap is still caught if a row between them ma
   expect table.with_slip(:swapped_rows(0, 2)).outcome([:number(10)]) == "mid"
   expect report.disjoint_swaps == [:swapped_rows(1, 2)]
 }
+
+test "making one swap that's set apart can make another matter" {
+  table = over_x(99, [
+    Row("low").at_most("x", 10),
+    Row("high").at_least("x", 90),
+    Row("mid").between("x", 10, 20),
+  ])
+
+  expect table.generate().disjoint_swaps == [first_two, :swapped_rows(1, 2)]
+
+  report = table.with_slip(first_two).generate()
+  expect report.disjoint_swaps == [first_two]
+  expect catcher(report, :swapped_rows(1, 2)) == Case { input: [:number(10)], expected: "low" }
+}

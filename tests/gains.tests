@@ -81,3 +81,10 @@ test "a report is read back from JSON, even one that was saved without the gains
   older = `{"report": {"narrowed_fields": ["x"], "changes": [], "fates": [], "report": `
   expect json.decode<SavedReport>(older + report + "}}").report.narrowed_fields == ["x"]
 }
+
+test "a report that was saved without the gains or the disjoint swaps has none of either" {
+  report = `{"cases": [], "caught": [], "harmless": []}`
+  oldest = `{"report": {"narrowed_fields": [], "changes": [], "fates": [], "report": `
+  edit_report = json.decode<SavedReport>(oldest + report + "}}").report
+  expect edit_report.widened_fields.is_empty() and edit_report.report.disjoint_swaps.is_empty()
+}

@@ -1,4 +1,4 @@
-import ruleslips { Case }
+import ruleslips { Case, Catch, Place }
 import ./samples { case, fares, rider }
 
 test "own cases come back first, even if they're repeated or catch nothing new" {
@@ -10,6 +10,14 @@ test "an own case takes the place of a generated one" {
   cases = fares().generate([case(4, "staff", "free")]).cases
   expect cases.size == fares().generate().cases.size
   expect cases.count(each => each.expected == "free") == 1
+}
+
+test "a slip is credited to the first own case that catches it" {
+  own = [case(70, "none", "full"), case(3, "none", "free"), case(4, "none", "free")]
+  caught = fares().generate(own).caught
+  expect caught.has(Catch { slip: :dropped_row(2), case: 0 })
+  expect caught.has(Catch { slip: :dropped_row(0), case: 1 })
+  expect caught.has(Catch { slip: :shifted_threshold(Place { row: 0, condition: 0 }, 3), case: 2 })
 }
 
 test "nothing is added to cases that already catch everything" {
