@@ -38,11 +38,20 @@ test "a threshold at an end of Int leaves nothing beyond it" {
   expect everything.avoiding([rule([(0, :at_most(Int.max_value()))])]) is none
 }
 
-// Each of these rules takes a step of its own. test/javascript.sh runs this on a small stack.
+// A rule for each of 5,000 values of x, from `first` up.
+fn columns_from(first: Int) -> List<Frozen<Rule>> {
+  List.filled_by(5_000, at => rule([(0, :at_least(first + at)), (0, :at_most(first + at))]))
+}
+
+test "the greedy pass gets past 5,000 rules" {
+  expect square(0, 5_000).avoiding(columns_from(1))?.sample() == point(0, 0)
+}
+
+// The greedy pass goes below each rule, and so meets a dead end. Each rule then takes a step of its
+// own in the full search. test/javascript.sh runs this on a small stack.
 test "a search can go 5,000 rules deep" {
-  depth = 5_000
-  columns = List.filled_by(depth, at => rule([(0, :at_least(at + 1)), (0, :at_most(at + 1))]))
-  expect square(0, depth).avoiding(columns)?.sample() == point(0, 0)
+  expect square(0, 5_000).avoiding_greedily(columns_from(0)) is none
+  expect square(0, 5_000).avoiding(columns_from(0))?.sample() == point(5_000, 0)
 }
 
 test "categories are divided by the lists that name them" {
