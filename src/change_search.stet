@@ -1,6 +1,7 @@
 // Finds an input for each change that an edit makes.
 
 import ./changes { Revision, Verdict, have_same_outcome, verdict_of }
+import ./gaps { find_gap }
 import ./regions { Region }
 import ./rules { Rule, Value, any_matches, fit, match_alike }
 import ./stand_ins { represents, with_stand_ins }
@@ -115,7 +116,7 @@ fn departures(
     if region.has(input) { any_matches(avoided, input) == any_matches(above, input) }
   }
 
-  if region.avoiding(avoided) is none { return found }
+  if find_gap(region, avoided) is none { return found }
   for row, rule in rules {
     invariant fit(avoided, region.domains.size)
     invariant every example in found { region.has(example) and not any_matches(above, example) }
@@ -133,15 +134,16 @@ fn departures(
     }
 
     if not region.may_match(rule) { continue }
-    if not have_same_outcome(was, :row(row, rule.outcome)) {
-      if region.matching(rule)?.avoiding(avoided) is some(part) { found.push(part.sample()) }
+    if not have_same_outcome(was, :row(row, rule.outcome))
+        and region.matching(rule) is some(inside) {
+      if find_gap(inside, avoided) is some(part) { found.push(part.sample()) }
     }
 
     if region.must_match(rule) { return found }
     avoided.push(rule)
   }
 
-  if was is not :no_row and region.avoiding(avoided) is some(part) { found.push(part.sample()) }
+  if was is not :no_row and find_gap(region, avoided) is some(part) { found.push(part.sample()) }
   found
 }
 

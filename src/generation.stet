@@ -4,6 +4,7 @@
 // later slip narrows a draft if it can, so one case often serves many.
 
 import ./catchers { deciders_of, find_catcher }
+import ./gaps { count_reached }
 import ./overlaps { split_disjoint_swaps }
 import ./regions { Region, is_within }
 import ./reports {
@@ -37,7 +38,7 @@ pub fn catch_slips(rules: [Frozen<Rule>], inputs: Region, own: [Case]) -> Report
 
   var drafts = List<Draft>(), caught = List<Catch>(), uncaught = List<Slip>()
   likely = likely_slips(rules)
-  reached = inputs.count_reached(rules)
+  reached = count_reached(inputs, rules)
   deciders = deciders_of(own, rules)
   for at, slip in likely {
     invariant lists_each_once(caught, uncaught, likely[..at])

@@ -1,5 +1,6 @@
 // Finds the inputs whose outcome a slip changes.
 
+import ./gaps { find_gap, stops_within }
 import ./regions { Region, is_in }
 import ./rules { Rule, Value, any_matches, fit, is_decider, outcome_of }
 import ./slips { Slip, can_make, slipped }
@@ -97,7 +98,7 @@ pub fn Comparison.difference_in(self, region: Region) -> Region? {
 // The same, where no input gets past the first `reached` rows. A slip below those needs no search.
 pub fn Comparison.difference_in_reach(self, region: Region, reached: Size) -> Region? {
   proved require @fits(region)
-  proved require reached == @right.size or region.is_covered_by(@right, reached)
+  proved require stops_within(reached, region, @right)
   claim if result is some(part) { part.domains.size == region.domains.size }
   claim every input: List<Value> {
     if is_in(result, input) { region.has(input) and differ(@right, @wrong, input) }
@@ -160,11 +161,11 @@ fn disputed(region: Region, ours: [Frozen<Rule>], theirs: [Frozen<Rule>], row: S
     if not inside.may_match(rival) { continue }
     if rival.outcome == rule.outcome {
       agreeing.push(rival)
-    } else if inside.matching(rival)?.avoiding(agreeing) is some(found) {
+    } else if inside.matching(rival) is some(shared) and find_gap(shared, agreeing) is some(found) {
       return found
     } else if checked != agreeing.size and not inside.must_match(rival) {
       // If no input is left at all, the search would find that out again for every other rival.
-      if inside.avoiding(agreeing) is none { return none }
+      if find_gap(inside, agreeing) is none { return none }
       checked = agreeing.size
     }
 
@@ -172,5 +173,5 @@ fn disputed(region: Region, ours: [Frozen<Rule>], theirs: [Frozen<Rule>], row: S
   }
 
   // What's left matches none of theirs.
-  inside.avoiding(agreeing)
+  find_gap(inside, agreeing)
 }
