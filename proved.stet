@@ -69,5 +69,10 @@ pub fn compare_with_itself(table: Table, saved: [Case]) -> EditReport {
 
   claim if succeeds { result.report == table.generate(saved) }
 
+  // Without this step the proof takes a long search.
+  prove every input: List<Value> {
+    if table.allows(input) { table.view(table, input) == input }
+  }
+
   table.compare(table, saved)
 }

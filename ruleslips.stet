@@ -5,7 +5,7 @@ pub module
 must only panic explicitly
 must terminate
 
-import ./src/carrying { carry, tell_fates }
+import ./src/carrying { carry }
 import ./src/changes { Revision }
 import ./src/domains
 import ./src/gains
@@ -14,11 +14,10 @@ import ./src/regions { Region }
 import ./src/reports
 import ./src/rules { Rule, fit, outcome_of }
 import ./src/schemas { Schema, keeps_fields }
-import ./src/search
 import ./src/showing { show_changes }
 import ./src/slips { can_make, likely_slips, slipped }
 import ./src/stand_ins { with_stand_ins }
-import ./src/trimming { is_needed, trim }
+import ./src/trimming { trim }
 import ./src/written
 
 pub type Field = written.Field
@@ -133,59 +132,15 @@ pub fn Table.generate(self, own: [Case] = []) -> Report fails CaseProblem uses n
   claim never panics
   claim terminates
 
-  // The user's cases are kept, and are only refused if one of them is wrong.
-  claim fails == own.any(case => not @agrees_with(case))
-  claim if succeeds { own.is_prefix_of(result.cases) }
+  // The user's cases are only refused if one of them is wrong, and then the first such is named.
+  claim succeeds == own.all(case => @agrees_with(case))
+  claim if fails problem { @is_first_problem(problem, own) }
 
-  // A refusal names the first case that's wrong, and what's wrong with it.
-  claim if fails :outside_domains(at) | :wrong_outcome(at) {
-    own.find_where(case => not @agrees_with(case)) == at
-      and (fails :wrong_outcome(_)) == @allows(own[at].input)
-  }
-
-  // Every case is within the domains, and expects what the table gives.
-  claim if succeeds { result.cases.all(case => @agrees_with(case)) }
-
-  // Each of the table's slips is listed once, no other is, and what's said of it is true.
-  claim if succeeds {
-    reports.lists_each_once(result.caught, result.harmless + result.disjoint_swaps, @slips())
-  }
-
-  claim if succeeds {
-    every each in result.caught {
-      result.cases.get(each.case) is some(case)
-        and @with_slip(each.slip).outcome(case.input) != case.expected
-    }
-  }
-
-  claim if succeeds {
-    every slip in result.harmless + result.disjoint_swaps {
-      every input: List<Value> {
-        if @allows(input) { @with_slip(slip).outcome(input) == @outcome(input) }
-      }
-    }
-  }
-
-  // No harmless slip is a swap of rows that never overlap, and the other list has nothing else.
-  claim if succeeds { reports.sets_swaps_apart(result, @rules, @inputs) }
-
-  // A slip is credited to one of the user's own cases exactly when one of those catches it.
-  claim if succeeds {
-    every each in result.caught {
-      (each.case < own.size)
-        == any case in own { @with_slip(each.slip).outcome(case.input) != case.expected }
-    }
-  }
+  claim if succeeds { @is_true_report(result, own) }
 
   // Each generated case is the only one that catches some slip.
   claim if succeeds {
-    every needed in own.size..result.cases.size {
-      any each in result.caught {
-        every at, case in result.cases {
-          at == needed or @with_slip(each.slip).outcome(case.input) == case.expected
-        }
-      }
-    }
+    every at in own.size..result.cases.size { @is_sole_catcher(at, result) }
   }
 
   @check_cases(own)
@@ -201,8 +156,53 @@ fn Table.check_cases(self, cases: [Case]) fails CaseProblem {
   }
 }
 
+// What `generate` and `compare` both promise of a report on this table. The user's own cases come
+// first, and every case is right. Each slip is listed once, and what's said of it is true.
+spec fn Table.is_true_report(self, report: Report, own: [Case]) -> Bool {
+  uncaught = report.harmless + report.disjoint_swaps
+  own.is_prefix_of(report.cases)
+    and report.cases.all(case => @agrees_with(case))
+    and reports.lists_each_once(report.caught, uncaught, @slips())
+    and every each in report.caught { @is_true_catch(each, report.cases, own) }
+    and every slip in uncaught { @makes_no_difference(slip) }
+    and reports.sets_swaps_apart(report, @rules, @inputs)
+}
+
+// Whether a case is within the domains, and expects what the table gives.
 spec fn Table.agrees_with(self, case: Case) -> Bool {
   @allows(case.input) and case.expected == @outcome(case.input)
+}
+
+// Whether making the slip changes the input's outcome.
+spec fn Table.is_caught(self, slip: Slip, input: [Value]) -> Bool {
+  @accepts(slip) and @allows(input) and @with_slip(slip).outcome(input) != @outcome(input)
+}
+
+// Whether the named case catches the slip, and is one of `own` exactly when one of those does.
+spec fn Table.is_true_catch(self, each: Catch, cases: [Case], own: [Case]) -> Bool {
+  cases.get(each.case) is some(named)
+    and @is_caught(each.slip, named.input)
+    and (each.case < own.size) == any case in own { @is_caught(each.slip, case.input) }
+}
+
+spec fn Table.makes_no_difference(self, slip: Slip) -> Bool {
+  @accepts(slip) and every input: List<Value> { not @is_caught(slip, input) }
+}
+
+// Whether some slip is caught by no case but the one at this position.
+spec fn Table.is_sole_catcher(self, position: Int, report: Report) -> Bool {
+  any each in report.caught {
+    every at, case in report.cases { at == position or not @is_caught(each.slip, case.input) }
+  }
+}
+
+// Whether a refusal names the first case that's wrong, and what's wrong with it.
+spec fn Table.is_first_problem(self, problem: CaseProblem, cases: [Case]) -> Bool {
+  at = cases.find_where(case => not @agrees_with(case)) else return false
+  match problem {
+    :outside_domains(named) => named == at and not @allows(cases[at].input)
+    :wrong_outcome(named) => named == at and @allows(cases[at].input)
+  }
 }
 
 // Says what would change if this table were replaced by `edited`, and carries over the cases that
@@ -225,112 +225,28 @@ pub fn Table.compare(self, edited: Table, saved: [Case] = []) -> EditReport
     keeps_fields(@schema(), edited.schema()) and @is_first_problem(problem, saved)
   }
 
-  claim if succeeds {
-    result.narrowed_fields
-      == @field_names.filter(name => schemas.has_lost_value(name, @schema(), edited.schema()))
-  }
-
-  // Every value that an old field has gained is told, and no other is.
-  claim if succeeds {
-    schemas.tell_gains(result.widened_fields, @schema(), edited.schema())
-  }
-
-  // Each saved case is told its true fate, and those that weren't retired begin the report.
-  claim if succeeds {
-    own_count(result) <= result.report.cases.size
-      and tell_fates(
-        result.fates,
-        saved,
-        result.report.cases[..own_count(result)],
-        @schema(),
-        edited.schema(),
-      )
-  }
-
-  // No fate comes as a surprise to someone who has read the changes and the narrowed fields.
-  claim if succeeds {
-    every fate in result.fates {
-      match fate {
-        :kept(_) => true
-        :updated(at, _, _) => any change in result.changes {
-          @shows(edited, change, result.report.cases[at].input)
-        }
-        :retired(field) => result.narrowed_fields.has(field)
-      }
-    }
-  }
-
-  // The report is on the new table's slips, and what it says of them is as true as `generate`'s.
-  claim if succeeds { result.report.cases.all(case => edited.agrees_with(case)) }
-  claim if succeeds {
-    reports.lists_each_once(
-      result.report.caught,
-      result.report.harmless + result.report.disjoint_swaps,
-      edited.slips(),
-    )
-  }
-
-  claim if succeeds { reports.has_true_catches(result.report, edited.rules) }
-  claim if succeeds {
-    every slip in result.report.harmless + result.report.disjoint_swaps {
-      search.is_harmless(slip, edited.rules, edited.inputs)
-    }
-  }
-
-  claim if succeeds {
-    reports.sets_swaps_apart(result.report, edited.rules, edited.inputs)
-  }
-
-  claim if succeeds {
-    reports.credits_own_first(
-      result.report.caught,
-      result.report.cases[..own_count(result)],
-      edited.rules,
-    )
-  }
-
-  // If the edit changes the outcome of any input that the new table allows, that change is listed.
-  claim if succeeds {
-    every input: List<Value> {
-      if edited.allows(input) and @differs_from(edited, input) {
-        any change in result.changes { @shows(edited, change, input) }
-      }
-    }
-  }
-
-  // Each listed change happens on the case that it names, and on no earlier one.
-  claim if succeeds {
-    every change in result.changes {
-      result.report.cases.get(change.case) is some(case)
-        and @differs_from(edited, case.input)
-        and @shows(edited, change, case.input)
-        and every earlier in result.report.cases[..change.case] {
-          not @shows(edited, change, earlier.input)
-        }
-    }
-  }
-
-  // The changes are sorted, and none is listed twice.
+  // What's said of the fields, the saved cases and the changes is true, and nothing is left out.
+  claim if succeeds { @tells_losses_and_gains(edited, result) }
+  claim if succeeds { @tells_fates(edited, result, saved) }
+  claim if succeeds { @explains_fates(edited, result) }
+  claim if succeeds { @lists_every_change(edited, result.changes) }
+  claim if succeeds { @has_true_changes(edited, result) }
   claim if succeeds { changes.are_in_order(result.changes) }
+
+  // The report is on the new table's slips, and is as true as one from `generate`.
+  claim if succeeds { edited.is_true_report(result.report, own_cases(result)) }
 
   // Each added case is the only one that catches some slip or shows some change.
   claim if succeeds {
-    every needed in own_count(result)..result.report.cases.size {
-      is_needed(needed, result.report, edited.rules) or any change in result.changes {
-        every at, case in result.report.cases {
-          (at == needed) == @shows(edited, change, case.input)
-        }
-      }
+    every at in own_cases(result).size..result.report.cases.size {
+      edited.is_sole_catcher(at, result.report) or @is_sole_example(edited, at, result)
     }
   }
 
   // An edit that changes nothing gets the report that `generate` gives.
-  claim if succeeds and identical(self, edited) {
-    result.report.cases[..own_count(result)] == saved
-  }
-
+  claim if succeeds and identical(self, edited) { own_cases(result) == saved }
   claim if succeeds and result.changes.is_empty() {
-    result.report == edited.generate(result.report.cases[..own_count(result)])
+    result.report == edited.generate(own_cases(result))
   }
 
   (before, after) = (@schema(), edited.schema())
@@ -366,9 +282,67 @@ pub fn Table.compare(self, edited: Table, saved: [Case] = []) -> EditReport
   }
 }
 
+// Whether the old fields that lost a value are told, and every value that one gained, and no
+// others.
+spec fn Table.tells_losses_and_gains(self, edited: Table, impact: EditReport) -> Bool {
+  (before, after) = (@schema(), edited.schema())
+  impact.narrowed_fields == @field_names.filter(name => schemas.has_lost_value(name, before, after))
+    and schemas.tell_gains(impact.widened_fields, before, after)
+}
+
+// The saved cases that weren't retired, which begin the report.
+spec fn own_cases(impact: EditReport) -> [Case] {
+  impact.report.cases.first_items(carrying.count_carried(impact.fates))
+}
+
+// Whether each saved case is told its true fate, and those that weren't retired begin the report.
+spec fn Table.tells_fates(self, edited: Table, impact: EditReport, saved: [Case]) -> Bool {
+  carrying.tell_fates(impact.fates, saved, own_cases(impact), @schema(), edited.schema())
+}
+
+// Whether no fate comes as a surprise to someone who has read the changes and the narrowed fields.
+spec fn Table.explains_fates(self, edited: Table, impact: EditReport) -> Bool {
+  every fate in impact.fates {
+    match fate {
+      :kept(_) => true
+      :updated(at, _, _) => at < impact.report.cases.size
+        and any change in impact.changes { @shows(edited, change, impact.report.cases[at].input) }
+      :retired(field) => impact.narrowed_fields.has(field)
+    }
+  }
+}
+
+// Whether a change is listed for each input that the new table allows, if its outcome has changed.
+spec fn Table.lists_every_change(self, edited: Table, listed: [Change]) -> Bool {
+  every input: List<Value> {
+    if edited.allows(input) and @differs_from(edited, input) {
+      any change in listed { @shows(edited, change, input) }
+    }
+  }
+}
+
+// Whether each listed change happens on the case that it names, and on no earlier one.
+spec fn Table.has_true_changes(self, edited: Table, impact: EditReport) -> Bool {
+  every change in impact.changes {
+    impact.report.cases.get(change.case) is some(case)
+      and @differs_from(edited, case.input)
+      and @shows(edited, change, case.input)
+      and every earlier in impact.report.cases[..change.case] {
+        not @shows(edited, change, earlier.input)
+      }
+  }
+}
+
+// Whether some change is shown by the case at this position, and by no other.
+spec fn Table.is_sole_example(self, edited: Table, position: Int, impact: EditReport) -> Bool {
+  any change in impact.changes {
+    every at, case in impact.report.cases { (at == position) == @shows(edited, change, case.input) }
+  }
+}
+
 // What this table sees of an input for the edited one. The 0 is never used for an edit that's
-// accepted, since that has every field.
-spec fn Table.view(self, edited: Table, input: [Value]) -> List<Value> {
+// accepted, since that has every field. It's internal for a step in proved.stet.
+internal spec fn Table.view(self, edited: Table, input: [Value]) -> List<Value> {
   @field_names.map(name => input.get(edited.field_names.find(name) else -1) else :number(0))
 }
 
@@ -384,16 +358,6 @@ spec fn Table.shows(self, edited: Table, change: Change, input: [Value]) -> Bool
 
 spec fn Table.gives(self, verdict: Verdict, input: [Value]) -> Bool {
   if @allows(input) { changes.is_verdict(verdict, @rules, input) } else { verdict is :not_allowed }
-}
-
-spec fn own_count(edit_report: EditReport) -> Int { carrying.count_carried(edit_report.fates) }
-
-spec fn Table.is_first_problem(self, problem: CaseProblem, cases: [Case]) -> Bool {
-  at = cases.find_where(case => not @agrees_with(case)) else return false
-  match problem {
-    :outside_domains(named) => named == at and not @allows(cases[at].input)
-    :wrong_outcome(named) => named == at and @allows(cases[at].input)
-  }
 }
 
 fn Table.schema(self) -> Schema { Schema { names: @field_names, inputs: @inputs } }

@@ -257,7 +257,11 @@ fn with_test(rules: [Frozen<Rule>], place: Place, take test: Test) -> Frozen<Rul
   Frozen.of(rule)
 }
 
+// Without the `proved require` here and on `without`, an importer's proof can't tell that `slipped`
+// returns, and so can't rely on what's claimed of a report.
 fn shifted(test: Test, to: Int) -> Test {
+  proved require test is not :one_of(_)
+
   match test {
     :at_least(_) => :at_least(to)
     :at_most(_) => :at_most(to)
@@ -266,6 +270,8 @@ fn shifted(test: Test, to: Int) -> Test {
 }
 
 fn without(test: Test, name: Str) -> Test {
+  proved require test is :one_of(_)
+
   :one_of(names) = test else panic("a threshold has no category to drop")
   :one_of(names.filter(each => each != name))
 }
