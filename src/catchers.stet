@@ -3,7 +3,7 @@
 
 import ./reports { Case }
 import ./rules { Rule, deciding_row, is_decider }
-import ./search { Comparison, differ }
+import ./search { SlipTrial, differ }
 
 pub fn deciders_of(cases: [Case], rules: [Frozen<Rule>]) -> List<Size> {
   claim are_deciders(result, cases, rules)
@@ -20,24 +20,22 @@ pub spec fn are_deciders(deciders: [Size], cases: [Case], rules: [Frozen<Rule>])
 pub fn find_catcher(
   cases: [Case],
   deciders: [Size],
-  comparison: Comparison,
+  trial: SlipTrial,
   excluded: Size? = none,
 ) -> Size? {
-  proved require are_deciders(deciders, cases, comparison.right)
+  proved require are_deciders(deciders, cases, trial.right)
   claim if result is some(at) {
-    at < cases.size
-      and at != excluded
-      and differ(comparison.right, comparison.wrong, cases[at].input)
+    at < cases.size and at != excluded and differ(trial.right, trial.wrong, cases[at].input)
   }
 
   claim if result is none {
     every at, case in cases {
-      at == excluded or not differ(comparison.right, comparison.wrong, case.input)
+      at == excluded or not differ(trial.right, trial.wrong, case.input)
     }
   }
 
   for at, case in cases {
-    if comparison.differs_on(case.input, deciders[at]) and at != excluded { return at }
+    if trial.differs_on(case.input, deciders[at]) and at != excluded { return at }
   }
 
   none

@@ -11,7 +11,7 @@ import ./reports {
   Case, Catch, Report, credits_own_first, has_true_catches, lists_each_once, sets_swaps_apart,
 }
 import ./rules { Rule, Value, deciding_row, fit, outcome_of }
-import ./search { Comparison, catches, differ, is_harmless }
+import ./search { SlipTrial, catches, differ, is_harmless }
 import ./slips { Slip, likely_slips }
 
 // `row` is the one that decides the region's sample. A slip below it is hardly ever caught in the
@@ -57,14 +57,14 @@ pub fn catch_slips(rules: [Frozen<Rule>], inputs: Region, own: [Case]) -> Report
 
     // Without the lemma the proof takes a long search, which an importer would have to repeat.
     proof reports.can_list_next(caught, uncaught, likely, at)
-    comparison = Comparison(rules, slip)
-    difference = comparison.difference_in_reach(inputs, reached) else {
+    trial = SlipTrial(rules, slip)
+    difference = trial.difference_in(inputs, reached) else {
       uncaught.push(slip)
       continue
     }
 
-    case = find_catcher(own, deciders, comparison) else {
-      own.size + draft_for(edit drafts, comparison, difference)
+    case = find_catcher(own, deciders, trial) else {
+      own.size + draft_for(edit drafts, trial, difference)
     }
 
     caught.push(Catch { slip, case })
@@ -82,15 +82,15 @@ pub fn catch_slips(rules: [Frozen<Rule>], inputs: Region, own: [Case]) -> Report
 }
 
 // Narrows a draft so that it catches the slip too, or else adds `fresh`. Returns its position.
-fn draft_for(edit drafts: List<Draft>, comparison: Comparison, take fresh: Region) -> Size {
-  proved require comparison.fits(fresh) and every draft in drafts { comparison.fits(draft.region) }
+fn draft_for(edit drafts: List<Draft>, trial: SlipTrial, take fresh: Region) -> Size {
+  proved require trial.fits(fresh) and every draft in drafts { trial.fits(draft.region) }
   proved require every input: List<Value> {
-    if fresh.has(input) { differ(comparison.right, comparison.wrong, input) }
+    if fresh.has(input) { differ(trial.right, trial.wrong, input) }
   }
 
   claim result < drafts.size and drafts.size >= old drafts.size
   claim every input: List<Value> {
-    if drafts[result].region.has(input) { differ(comparison.right, comparison.wrong, input) }
+    if drafts[result].region.has(input) { differ(trial.right, trial.wrong, input) }
   }
 
   claim every at in 0..drafts.size {
@@ -101,14 +101,14 @@ fn draft_for(edit drafts: List<Draft>, comparison: Comparison, take fresh: Regio
   }
 
   for at in 0..drafts.size {
-    if drafts[at].row < comparison.row { continue }
-    if comparison.difference_in(drafts[at].region) is some(narrowed) {
-      drafts[at] = Draft(narrowed, comparison.right)
+    if drafts[at].row < trial.row { continue }
+    if trial.difference_in(drafts[at].region) is some(narrowed) {
+      drafts[at] = Draft(narrowed, trial.right)
       return at
     }
   }
 
-  drafts.push(Draft(fresh, comparison.right))
+  drafts.push(Draft(fresh, trial.right))
   drafts.size - 1
 }
 

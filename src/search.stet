@@ -5,13 +5,16 @@ import ./regions { Region, is_in }
 import ./rules { Rule, Value, any_matches, fit, is_decider, outcome_of }
 import ./slips { Slip, can_make, slipped }
 
-// A table's rules beside the ones that a slip leaves. They agree on any input that isn't decided at
-// `row` by one of them, so that's the only place to search.
-pub type Comparison {
+// A slip that's being tried: a table's rules, beside the ones that the slip leaves. They agree on
+// any input that isn't decided at `row` by one of them, so that's the only place to search.
+pub type SlipTrial {
   pub readonly right: [Frozen<Rule>],
   pub readonly wrong: List<Frozen<Rule>>,
   pub readonly row: Size,
-  last_row: Size,
+
+  // They also agree on an input whose `deciding_row` in `right` is greater than this. It's the
+  // number of rows if the slip could change any input's outcome.
+  last_decider: Size,
 }
   claim start_alike(@right, @wrong, @row)
   claim every input: List<Value> {
@@ -21,8 +24,8 @@ pub type Comparison {
   }
 
   claim every input: List<Value> {
-    if differ(@right, @wrong, input) and @last_row < @right.size {
-      any row in 0..@last_row + 1 { @right[row].matches(input) }
+    if differ(@right, @wrong, input) and @last_decider < @right.size {
+      any row in 0..@last_decider + 1 { @right[row].matches(input) }
     }
   }
 
@@ -48,30 +51,30 @@ spec fn start_alike(ours: [Frozen<Rule>], theirs: [Frozen<Rule>], rows: Size) ->
     and every row in 0..rows { identical(ours[row], theirs[row]) }
 }
 
-pub fn Comparison.new(rules: [Frozen<Rule>], slip: Slip) -> Comparison {
+pub fn SlipTrial.new(rules: [Frozen<Rule>], slip: Slip) -> SlipTrial {
   proved require can_make(slip, rules)
   claim identical(result.right, rules)
   claim identical(result.wrong, slipped(rules, slip))
 
-  Comparison {
+  SlipTrial {
     right: rules,
     wrong: slipped(rules, slip),
     row: slip.first_row(),
-    last_row: slip.last_row(rules.size),
+    last_decider: slip.last_row() else rules.size,
   }
 }
 
 // Whether the region has every field that either table tests.
-pub spec fn Comparison.fits(self, region: Region) -> Bool {
+pub spec fn SlipTrial.fits(self, region: Region) -> Bool {
   fit(@right, region.domains.size) and fit(@wrong, region.domains.size)
 }
 
-pub fn Comparison.differs_on(self, input: [Value], decider: Size) -> Bool {
+pub fn SlipTrial.differs_on(self, input: [Value], decider: Size) -> Bool {
   proved require is_decider(decider, @right, input)
   claim result == differ(@right, @wrong, input)
 
   // Most inputs are decided out of the slip's reach or miss its row, which is quicker to find out.
-  if decider < @row or decider > @last_row { return false }
+  if decider < @row or decider > @last_decider { return false }
   if decider > @row and not matches_at(@wrong, @row, input) { return false }
   outcome_of(@right[decider..], input) != outcome_of(@wrong[@row..], input)
 }
@@ -81,8 +84,13 @@ fn matches_at(rules: [Frozen<Rule>], row: Size, input: [Value]) -> Bool {
 }
 
 // Returns a part of the region in which every input catches the slip, or none if no input does.
-pub fn Comparison.difference_in(self, region: Region) -> Region? {
+//
+// A caller that tries many slips can pass what `count_reached` gives for the region. A slip below
+// those rows then needs no search, where each would have to find out that they cover the region.
+// That test is made here, since an importer's proof of `catch_slips` gives up if it's made there.
+pub fn SlipTrial.difference_in(self, region: Region, reached: Size? = none) -> Region? {
   proved require @fits(region)
+  proved require if reached is some(count) { stops_within(count, region, @right) }
   claim if result is some(part) { part.domains.size == region.domains.size }
   claim every input: List<Value> {
     if is_in(result, input) { region.has(input) and differ(@right, @wrong, input) }
@@ -92,23 +100,8 @@ pub fn Comparison.difference_in(self, region: Region) -> Region? {
     if result is none and region.has(input) { not differ(@right, @wrong, input) }
   }
 
+  if reached is some(count) and count <= @row < @right.size { return none }
   disputed(region, @right, @wrong, @row) else disputed(region, @wrong, @right, @row)
-}
-
-// The same, where no input gets past the first `reached` rows. A slip below those needs no search.
-pub fn Comparison.difference_in_reach(self, region: Region, reached: Size) -> Region? {
-  proved require @fits(region)
-  proved require stops_within(reached, region, @right)
-  claim if result is some(part) { part.domains.size == region.domains.size }
-  claim every input: List<Value> {
-    if is_in(result, input) { region.has(input) and differ(@right, @wrong, input) }
-  }
-
-  claim every input: List<Value> {
-    if result is none and region.has(input) { not differ(@right, @wrong, input) }
-  }
-
-  if reached <= @row < @right.size { none } else { @difference_in(region) }
 }
 
 // Returns a part of the region that `ours` decides at `row`, and to which `theirs` gives another
@@ -143,7 +136,7 @@ fn disputed(region: Region, ours: [Frozen<Rule>], theirs: [Frozen<Rule>], row: S
   prove identical(ours[..row], theirs[..row])
   if agreeing.any(earlier => inside.must_match(earlier)) { return none }
 
-  var checked: Size? = none  // Some input is known to get past this many of `agreeing`.
+  var is_gap_known = false  // Whether some input has been found to get past all of `agreeing`.
   for at in row..theirs.size {
     invariant every input: List<Value> {
       if inside.has(input) and any_matches(theirs[..at], input) { any_matches(agreeing, input) }
@@ -159,17 +152,22 @@ fn disputed(region: Region, ours: [Frozen<Rule>], theirs: [Frozen<Rule>], row: S
 
     rival = theirs[at]
     if not inside.may_match(rival) { continue }
-    if rival.outcome == rule.outcome {
-      agreeing.push(rival)
-    } else if inside.matching(rival) is some(shared) and find_gap(shared, agreeing) is some(found) {
-      return found
-    } else if checked != agreeing.size and not inside.must_match(rival) {
-      // If no input is left at all, the search would find that out again for every other rival.
-      if find_gap(inside, agreeing) is none { return none }
-      checked = agreeing.size
+
+    agrees = rival.outcome == rule.outcome
+    if not agrees and inside.matching(rival) is some(contested) {
+      if find_gap(contested, agreeing) is some(found) { return found }
     }
 
     if inside.must_match(rival) { return none }
+    if agrees {
+      agreeing.push(rival)
+      is_gap_known = false
+    } else if not is_gap_known {
+      // This rival may have won nothing because no input is left at all. Finding that out now saves
+      // a search for each rival below it.
+      if find_gap(inside, agreeing) is none { return none }
+      is_gap_known = true
+    }
   }
 
   // What's left matches none of theirs.

@@ -6,9 +6,9 @@ import ./written { Field, Row }
 fn catcher(rows: [Row], slip: Slip) -> (Int, Int)? {
   fields = [Field.numbers("x", 0, 99), Field.numbers("y", 0, 99)]
   table = written.rules_of(rows, fields)
-  comparison = Comparison(table, slip)
-  input = (try comparison.difference_in(Region { domains: written.domains_of(fields) })).sample()
-  expect comparison.differs_on(input, deciding_row(table, input))
+  trial = SlipTrial(table, slip)
+  input = (try trial.difference_in(Region { domains: written.domains_of(fields) })).sample()
+  expect trial.differs_on(input, deciding_row(table, input))
 
   [:number(x), :number(y)] = input else panic("the input isn't two numbers")
   (x, y)

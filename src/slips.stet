@@ -22,11 +22,11 @@ pub fn Slip.first_row(self) -> Size {
   }
 }
 
-// An input that gets past this row has the same outcome with the slip as without it. A row that may
-// match more than it did can take any input, even one that gets past all of the table's `rows`.
-pub fn Slip.last_row(self, rows: Size) -> Size {
+// An input that gets past this row has the same outcome with the slip as without it. There's no
+// such row if the slip may let a row match more, since that can take an input that matched none.
+pub fn Slip.last_row(self) -> Size? {
   match self {
-    :shifted_threshold(_, _) | :dropped_condition(_) => rows
+    :shifted_threshold(_, _) | :dropped_condition(_) => none
     :dropped_category(place, _) => place.row
     :dropped_row(row) => row
     :swapped_rows(earlier, later) => max(earlier, later)

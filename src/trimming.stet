@@ -5,7 +5,7 @@ import ./catchers { are_deciders, deciders_of, find_catcher }
 import ./changes { Transition }
 import ./reports { Case, Report, has_true_catches }
 import ./rules { Rule }
-import ./search { Comparison, catches }
+import ./search { SlipTrial, catches }
 
 // The first `own_count` cases are the user's, and always stay.
 pub fn trim(edit report: Report, rules: [Frozen<Rule>], own_count: Size) {
@@ -134,9 +134,8 @@ fn hand_over(edit report: Report, deciders: [Size], rules: [Frozen<Rule>], case:
 
   for at in 0..report.caught.size {
     if report.caught[at].case != case { continue }
-    comparison = Comparison(rules, report.caught[at].slip)
-    report.caught[at].case =
-      find_catcher(report.cases, deciders, comparison, case) else return false
+    trial = SlipTrial(rules, report.caught[at].slip)
+    report.caught[at].case = find_catcher(report.cases, deciders, trial, case) else return false
   }
 
   true
