@@ -254,12 +254,6 @@ pub fn Table.compare(self, edited: Table, saved: [Case] = []) -> EditReport
   @check_cases(saved)
 
   carried = carry(saved, before, after, edited.rules)
-  prove every at, fate in carried.fates {
-    if fate is :updated(position, _, _) {
-      @view(edited, carried.cases[position].input) == saved[at].input
-    }
-  }
-
   var report = edited.generate(carried.cases)
   revision = Revision(@inputs, @rules, positions, edited.rules)
   prove every input: List<Value> {
@@ -273,13 +267,16 @@ pub fn Table.compare(self, edited: Table, saved: [Case] = []) -> EditReport
     prove changes.is_picked(@view(edited, input), input, positions)
   }
 
-  EditReport {
+  impact = EditReport {
     narrowed_fields: schemas.narrowed_fields(before, after, positions),
     widened_fields: schemas.widened_fields(before, after, positions),
     changes: show_changes(edit report, edited.rules, revision, edited.inputs, carried.cases.size),
     fates: carried.fates,
     report,
   }
+
+  proof fates_follow(self, edited, impact, saved)
+  impact
 }
 
 // Whether the old fields that lost a value are told, and every value that one gained, and no
@@ -308,6 +305,28 @@ spec fn Table.explains_fates(self, edited: Table, impact: EditReport) -> Bool {
       :updated(at, _, _) => at < impact.report.cases.size
         and any change in impact.changes { @shows(edited, change, impact.report.cases[at].input) }
       :retired(field) => impact.narrowed_fields.has(field)
+    }
+  }
+}
+
+// The fates are explained if all else is told truly. Inside `compare`, that takes a long search.
+proof fn fates_follow(table: Table, edited: Table, impact: EditReport, saved: [Case]) {
+  require keeps_fields(table.schema(), edited.schema())
+  require every case in saved { table.agrees_with(case) }
+  require every case in impact.report.cases { edited.agrees_with(case) }
+  require table.tells_losses_and_gains(edited, impact) and table.tells_fates(edited, impact, saved)
+  require table.lists_every_change(edited, impact.changes)
+  claim table.explains_fates(edited, impact)
+
+  prove every at, fate in impact.fates {
+    if fate is :updated(position, _, _) {
+      table.view(edited, impact.report.cases[position].input) == saved[at].input
+    }
+  }
+
+  prove every fate in impact.fates {
+    if fate is :updated(position, _, _) {
+      table.differs_from(edited, impact.report.cases[position].input)
     }
   }
 }

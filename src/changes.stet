@@ -1,7 +1,7 @@
 // What an edit does to each input, and the changes that some cases show.
 
 import ./regions { Region }
-import ./rules { Condition, Rule, Value, any_matches, decides, fit }
+import ./rules { Condition, Rule, Value, any_matches, decides, first_match, fit }
 
 // What a table makes of an input. A row is given by its position, from 0, and its outcome.
 pub type Verdict = row(Size, Text) | no_row | not_allowed
@@ -90,7 +90,7 @@ pub fn verdict_of(rules: [Frozen<Rule>], input: [Value]) -> Verdict {
   claim every verdict: Verdict { is_verdict(verdict, rules, input) == (verdict == result) }
   claim is_verdict(result, rules, input)
 
-  at = rules.find_where(rule => rule.matches(input)) else return :no_row
+  at = first_match(rules, input) else return :no_row
   :row(at, rules[at].outcome)
 }
 

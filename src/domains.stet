@@ -17,6 +17,10 @@ pub fn Domain.has(self, value: Value) -> Bool {
   }
 }
 
+pub fn Domain.is_same_kind(self, other: Domain) -> Bool {
+  (self is :numbers(_)) == (other is :numbers(_))
+}
+
 pub fn Domain.has_all(self, other: Domain) -> Bool {
   claim result == every value: Value {
     if other.has(value) { @has(value) }

@@ -34,9 +34,9 @@ pub spec fn Gain.is_tidy(self) -> Bool {
   }
 }
 
-// Returns the values that only `after` has, if there are any. The two domains are of one kind.
+// Returns the values that only `after` has, if there are any.
 pub fn gain_between(before: Domain, after: Domain) -> Gain? {
-  proved require (before is :numbers(_)) == (after is :numbers(_))
+  proved require before.is_same_kind(after)
   claim (result is none) == every value: Value {
     if after.has(value) { before.has(value) }
   }

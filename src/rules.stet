@@ -25,15 +25,20 @@ pub fn Rule.matches(self, input: [Value]) -> Bool {
   @conditions.all(condition => condition.holds(input))
 }
 
-// Returns the outcome of the first rule that matches, or none if no rule does. The rules are Frozen
-// so that the table for each slip can share those that it leaves alone.
+// Returns the position of the first rule that matches, if any does. The rules are Frozen so that
+// the table for each slip can share those that it leaves alone.
+pub fn first_match(rules: [Frozen<Rule>], input: [Value]) -> Size? {
+  rules.find_where(rule => rule.matches(input))
+}
+
+// Returns the outcome of the first rule that matches, or none if no rule does.
 pub fn outcome_of(rules: [Frozen<Rule>], input: [Value]) -> Text? {
   claim (result is none) == not any_matches(rules, input)
   claim every row in 0..rules.size {
     if decides(rules, row, input) { result == rules[row].outcome }
   }
 
-  at = try rules.find_where(rule => rule.matches(input))
+  at = try first_match(rules, input)
   rules[at].outcome
 }
 
@@ -41,7 +46,7 @@ pub fn outcome_of(rules: [Frozen<Rule>], input: [Value]) -> Text? {
 pub fn deciding_row(rules: [Frozen<Rule>], input: [Value]) -> Size {
   claim is_decider(result, rules, input)
 
-  rules.find_where(rule => rule.matches(input)) else rules.size
+  first_match(rules, input) else rules.size
 }
 
 // Whether every condition is on one of the first `fields` fields.

@@ -66,7 +66,7 @@ pub fn positions_of(before: Schema, after: Schema) -> List<Size> {
   var positions = List<Size>()
   for field, name in before.names {
     at = after.names.find(name) else fail FieldProblem.missing_field(name)
-    if (before.inputs.domains[field] is :numbers(_)) != (after.inputs.domains[at] is :numbers(_)) {
+    if not before.inputs.domains[field].is_same_kind(after.inputs.domains[at]) {
       fail FieldProblem.changed_kind(name)
     }
 
