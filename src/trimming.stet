@@ -10,35 +10,15 @@ import ./search { SlipTrial, catches }
 // The first `own_count` cases are the user's, and always stay.
 pub fn trim(edit report: Report, rules: [Frozen<Rule>], own_count: Size) {
   proved require own_count <= report.cases.size and has_true_catches(report, rules)
-  claim has_true_catches(report, rules)
-  claim has_same_slips(report, old report) and keeps_credits(report, old report, own_count)
-  claim own_count <= report.cases.size
-    and report.cases[..own_count] == (old report).cases[..own_count]
-  claim every case in report.cases { (old report).cases.has(case) }
+  claim is_trimmed(report, old report, rules, own_count)
   claim every case in own_count..report.cases.size { is_needed(case, report, rules) }
 
-  var deciders = deciders_of(report.cases, rules)
-
-  // A case that's needed stays needed when others go, so one pass is enough.
-  for case in reverse own_count..report.cases.size {
-    // Every catch stays true throughout, which is why none is lost.
-    invariant case <= report.cases.size and has_true_catches(report, rules)
-    invariant every done in case..report.cases.size { is_needed(done, report, rules) }
-    invariant are_deciders(deciders, report.cases, rules)
-
-    spec before = report
-    if hand_over(edit report, deciders, rules, case) {
-      remove_case(edit report, case)
-      _ = deciders.remove(case)
-      prove every done in case..report.cases.size { is_needed(done, report, rules) } by {
-        stays_needed(done, case, before, report, rules)
-      }
-    }
-  }
+  var shown = List<Transition>()
+  trim_around_changes(edit report, edit shown, rules, own_count, report.cases.size)
 }
 
-// Trims a report that has been given cases for an edit's changes, which may catch slips too.
-// `shown` has each case's transition, and is kept in step. The cases from `end` on aren't tried,
+// The same, but a case also stays if it's the only one to show one of an edit's changes. `shown`
+// has each case's transition, or is empty if there's no edit. The cases from `end` on aren't tried,
 // since each is known to be needed, and there may be one for every pair of rows.
 pub fn trim_around_changes(
   edit report: Report,
@@ -47,14 +27,11 @@ pub fn trim_around_changes(
   own_count: Size,
   end: Size,
 ) {
-  proved require own_count <= end <= report.cases.size and shown.size == report.cases.size
-  proved require has_true_catches(report, rules)
-  proved require every case in end..shown.size { is_sole_example(case, shown) }
-  claim has_true_catches(report, rules)
-    and are_in_step(report.cases, shown, (old report).cases, old shown)
-  claim has_same_slips(report, old report) and keeps_credits(report, old report, own_count)
-  claim own_count <= report.cases.size
-    and report.cases[..own_count] == (old report).cases[..own_count]
+  proved require own_count <= end <= report.cases.size and has_true_catches(report, rules)
+  proved require shown.is_empty() or shown.size == report.cases.size
+  proved require every case in end..report.cases.size { is_sole_example(case, shown) }
+  claim is_trimmed(report, old report, rules, own_count)
+  claim are_in_step(report.cases, shown, (old report).cases, old shown)
   claim every each in old shown {
     if each.is_change() { shown.has(each) }
   }
@@ -64,9 +41,13 @@ pub fn trim_around_changes(
   }
 
   var deciders = deciders_of(report.cases, rules)
+
+  // A case that's needed stays needed when others go, so one pass is enough.
   for case in reverse own_count..end {
+    // Every catch stays true throughout, which is why none is lost.
+    invariant case <= report.cases.size and is_trimmed(report, old report, rules, own_count)
     invariant are_deciders(deciders, report.cases, rules)
-    invariant has_true_catches(report, rules)
+    invariant are_in_step(report.cases, shown, (old report).cases, old shown)
     invariant every each in old shown {
       if each.is_change() { shown.has(each) }
     }
@@ -78,9 +59,7 @@ pub fn trim_around_changes(
     spec before = report
     spec shown_before = shown
     if not shows_alone(shown, case) and hand_over(edit report, deciders, rules, case) {
-      remove_case(edit report, case)
-      _ = deciders.remove(case)
-      _ = shown.remove(case)
+      remove_case(edit report, edit deciders, edit shown, case)
       prove every done in case..report.cases.size {
         if is_needed(done + 1, before, rules) { is_needed(done, report, rules) }
       } by {
@@ -94,11 +73,22 @@ pub fn trim_around_changes(
   }
 }
 
+// Whether a report has lost nothing but cases that weren't the user's, and its catches are still
+// true.
+spec fn is_trimmed(report: Report, before: Report, rules: [Frozen<Rule>], own_count: Size) -> Bool {
+  has_true_catches(report, rules)
+    and has_same_slips(report, before)
+    and keeps_credits(report, before, own_count)
+    and own_count <= report.cases.size
+    and own_count <= before.cases.size
+    and report.cases[..own_count] == before.cases[..own_count]
+    and every case in report.cases { before.cases.has(case) }
+}
+
 fn shows_alone(shown: [Transition], case: Size) -> Bool {
-  proved require case < shown.size
   claim result == is_sole_example(case, shown)
 
-  own = shown[case]
+  own = shown.get(case) else return false
   own.is_change() and not shown[..case].has(own) and not shown[case + 1..].has(own)
 }
 
@@ -109,13 +99,14 @@ pub spec fn is_sole_example(case: Int, shown: [Transition]) -> Bool {
     and every at, other in shown { at == case or other != shown[case] }
 }
 
-// Whether each case is beside a transition that it was beside before.
+// Whether each case is beside a transition that it was beside before, if there were any.
 spec fn are_in_step(
   cases: [Case],
   shown: [Transition],
   old_cases: [Case],
   old_shown: [Transition],
 ) -> Bool {
+  if old_shown.is_empty() { return shown.is_empty() }
   shown.size == cases.size and every at, case in cases {
     any was in 0..old_cases.size { old_cases[was] == case and old_shown.get(was) == shown[at] }
   }
@@ -141,8 +132,15 @@ fn hand_over(edit report: Report, deciders: [Size], rules: [Frozen<Rule>], case:
   true
 }
 
-fn remove_case(edit report: Report, case: Size) {
-  proved require case < report.cases.size
+// Takes a case out of the report, and out of the lists that have an item for each case.
+fn remove_case(
+  edit report: Report,
+  edit deciders: List<Size>,
+  edit shown: List<Transition>,
+  case: Size,
+) {
+  proved require case < report.cases.size and deciders.size == report.cases.size
+  proved require shown.is_empty() or shown.size == report.cases.size
   claim identical(report.cases, (old report).cases.without(case))
     and has_same_slips(report, old report)
   claim every at, was in (old report).caught {
@@ -150,6 +148,8 @@ fn remove_case(edit report: Report, case: Size) {
   }
 
   _ = report.cases.remove(case)
+  _ = deciders.remove(case)
+  if not shown.is_empty() { _ = shown.remove(case) }
   for edit each in report.caught {
     if each.case > case { each.case -= 1 }
   }
