@@ -10,19 +10,12 @@ package=$(cd "$(dirname "$0")/.." && pwd)
 program=$(mktemp -d)
 trap 'rm -rf "$program"' EXIT
 
-# Prints the example's block that has this language.
-block() {
-  awk -v fence="\`\`\`$1" -v wanted="$example" '
-    $0 == "```" { inside = 0 }
-    inside { print }
-    $0 == fence { inside = ++count == wanted }
-  ' "$package/README.md"
-}
-
 cd "$program"
 stet new . tool empty
 stet add "$package" rules/ruleslips
-block stet > src/main.stet
+awk -v language=stet -v number="$example" -f "$package/test/block.awk" "$package/README.md" \
+  > src/main.stet
 stet run src/main.stet > printed.txt
-block text | diff - printed.txt
+awk -v language=text -v number="$example" -f "$package/test/block.awk" "$package/README.md" |
+  diff - printed.txt
 stet prove

@@ -2,7 +2,7 @@ import ruleslips { Case, Change, EditReport, Field, Row, Table, Widening }
 import ./panics { panics }
 import ./samples { case, fare_fields, fare_rows, fares, longer_youth }
 
-fn in_words(edited: Table, edit_report: EditReport) -> List<Text> {
+fn changes_in_words(edited: Table, edit_report: EditReport) -> List<Text> {
   edit_report.changes.map(change => edited.describe_change(change, edit_report.report))
 }
 
@@ -13,7 +13,7 @@ test "a moved bound is one change, on the first saved case that shows it" {
     == [:kept(0), :updated(1, "full", "reduced"), :updated(2, "full", "reduced")]
   expect edit_report.changes
     == [Change { before: :row(2, "full"), after: :row(1, "reduced"), case: 1 }]
-  expect in_words(longer_youth(), edit_report)
+  expect changes_in_words(longer_youth(), edit_report)
     == ["age = 26, pass = staff: full (row 3) -> reduced (row 2)"]
   expect edit_report.narrowed_fields.is_empty()
 }
@@ -24,7 +24,7 @@ test "a range that's widened at both ends is one change, though it updates a cas
   edited = Table.new(fare_fields(), rows)
   edit_report = fares().compare(edited, [case(28, "staff", "full"), case(12, "student", "full")])
   expect edit_report.fates == [:updated(0, "full", "reduced"), :updated(1, "full", "reduced")]
-  expect in_words(edited, edit_report)
+  expect changes_in_words(edited, edit_report)
     == ["age = 28, pass = staff: full (row 3) -> reduced (row 2)"]
 }
 
@@ -32,14 +32,15 @@ test "a renamed outcome is one change, and updates just the cases that expected 
   edited = Table.new(fare_fields(), fare_rows()[..2] + [Row("adult")])
   edit_report = fares().compare(edited, [case(2, "none", "free"), case(40, "none", "full")])
   expect edit_report.fates == [:kept(0), :updated(1, "full", "adult")]
-  expect in_words(edited, edit_report) == ["age = 40, pass = none: full (row 3) -> adult (row 3)"]
+  expect changes_in_words(edited, edit_report)
+    == ["age = 40, pass = none: full (row 3) -> adult (row 3)"]
   expect edit_report.narrowed_fields.is_empty() and edit_report.widened_fields.is_empty()
 }
 
 test "a new first row is a change from each row whose outcome it takes over" {
   edited = Table.new(fare_fields(), [Row("free").one_of("pass", ["staff"])] + fare_rows())
   edit_report = fares().compare(edited)
-  expect in_words(edited, edit_report) == [
+  expect changes_in_words(edited, edit_report) == [
     "age = 16, pass = staff: reduced (row 2) -> free (row 1)",
     "age = 5, pass = staff: full (row 3) -> free (row 1)",
   ]
@@ -59,7 +60,7 @@ test "a new category is a change to each row that decides it" {
   expect edit_report.fates == [:retired("age"), :kept(0), :kept(1)]
   expect edit_report.report.cases[..2] == saved[1..]
   expect edit_report.narrowed_fields == ["age"]
-  expect in_words(edited, edit_report) == [
+  expect changes_in_words(edited, edit_report) == [
     "age = 0, pass = guest: (not allowed) -> free (row 1)",
     "age = 5, pass = guest: (not allowed) -> full (row 3)",
   ]
@@ -98,7 +99,8 @@ test "a change is found on a category that only the old rows name" {
   fields = [Field.categories("letter", ["a", "b", "c"])]
   before = Table.new(fields, [Row("rare").one_of("letter", ["c"]), Row("plain")])
   edited = Table.new(fields, [Row("plain")])
-  expect in_words(edited, before.compare(edited)) == ["letter = c: rare (row 1) -> plain (row 1)"]
+  expect changes_in_words(edited, before.compare(edited))
+    == ["letter = c: rare (row 1) -> plain (row 1)"]
 }
 
 test "a case that's added for a change takes the place of one that it makes spare" {
@@ -113,7 +115,7 @@ test "a case that no slip needs any more stays if it's the only one to show a ch
   fields = [Field.numbers("n", 0, 99)]
   before = Table.new(fields, [Row("no").at_least("n", 50), Row("maybe")])
   edited = Table.new(fields, [Row("yes")])
-  expect in_words(edited, before.compare(edited))
+  expect changes_in_words(edited, before.compare(edited))
     == ["n = 50: no (row 1) -> yes (row 1)", "n = 0: maybe (row 2) -> yes (row 1)"]
 }
 
@@ -132,10 +134,12 @@ test "losing the last row is a change, and so is getting it back" {
   there = fares().compare(edited, [case(40, "none", "full")])
   expect there.fates == [:updated(0, "full", none)]
   expect there.report.cases[0] == case(40, "none", none)
-  expect in_words(edited, there) == ["age = 40, pass = none: full (row 3) -> (no row matches)"]
+  expect changes_in_words(edited, there)
+    == ["age = 40, pass = none: full (row 3) -> (no row matches)"]
 
   back = edited.compare(fares(), there.report.cases[..1])
-  expect in_words(fares(), back) == ["age = 40, pass = none: (no row matches) -> full (row 3)"]
+  expect changes_in_words(fares(), back)
+    == ["age = 40, pass = none: (no row matches) -> full (row 3)"]
   expect there.narrowed_fields.is_empty() and back.narrowed_fields.is_empty()
 }
 
@@ -157,7 +161,7 @@ test "a row on an added field changes a case that's carried over" {
   edit_report = fares().compare(edited, [case(20, "student", "reduced"), case(40, "none", "full")])
   expect edit_report.fates == [:kept(0), :updated(1, "full", "early")]
   expect edit_report.report.cases[0].input == [:number(5), :number(20), :category("student")]
-  expect in_words(edited, edit_report)
+  expect changes_in_words(edited, edit_report)
     == ["hour = 5, age = 40, pass = none: full (row 3) -> early (row 3)"]
   expect edit_report.narrowed_fields.is_empty()
 }
@@ -167,7 +171,7 @@ test "a change of one number among all of Int is shown" {
   before = Table.new(fields, [Row("high").at_least("x", 1_000_000_000_000), Row("low")])
   edited = Table.new(fields, [Row("high").at_least("x", 1_000_000_000_001), Row("low")])
   edit_report = before.compare(edited)
-  expect in_words(edited, edit_report) == ["x = 1000000000000: high (row 1) -> low (row 2)"]
+  expect changes_in_words(edited, edit_report) == ["x = 1000000000000: high (row 1) -> low (row 2)"]
   expect edit_report.report.cases == [
     Case { input: [:number(1_000_000_000_000)], expected: "low" },
     Case { input: [:number(1_000_000_000_001)], expected: "high" },

@@ -1,7 +1,7 @@
 import ruleslips { Case, Field, Row, Table, Value }
 import ./samples { fares, rider }
 
-fn in_words(input: [Value], expected: Text?) -> Text {
+fn case_in_words(input: [Value], expected: Text?) -> Text {
   fares().describe_case(Case { input, expected })
 }
 
@@ -16,18 +16,18 @@ test "an own case that was refused can be described" {
 }
 
 test "a value that's outside its domain, or of the wrong kind, is shown as it's given" {
-  expect in_words(rider(121, "staff"), none) == "age = 121, pass = staff -> (no row matches)"
-  expect in_words([:category("staff"), :number(20)], "reduced")
+  expect case_in_words(rider(121, "staff"), none) == "age = 121, pass = staff -> (no row matches)"
+  expect case_in_words([:category("staff"), :number(20)], "reduced")
     == "age = staff, pass = 20 -> reduced"
 }
 
 test "a field with no value is shown as missing" {
-  expect in_words([:number(9)], "full") == "age = 9, pass = (missing) -> full"
-  expect in_words([], "full") == "age = (missing), pass = (missing) -> full"
+  expect case_in_words([:number(9)], "full") == "age = 9, pass = (missing) -> full"
+  expect case_in_words([], "full") == "age = (missing), pass = (missing) -> full"
 }
 
 test "values past the last field are shown as extra, in order" {
-  expect in_words(rider(9, "none") + rider(7, "gold"), "full")
+  expect case_in_words(rider(9, "none") + rider(7, "gold"), "full")
     == "age = 9, pass = none, (extra) = 7, (extra) = gold -> full"
 
   no_fields = Table.new([], [Row("full")])
@@ -36,7 +36,7 @@ test "values past the last field are shown as extra, in order" {
 }
 
 test "the expected outcome is shown as it's given, even if the table gives another" {
-  expect in_words(rider(2, "none"), "Gratis") == "age = 2, pass = none -> Gratis"
+  expect case_in_words(rider(2, "none"), "Gratis") == "age = 2, pass = none -> Gratis"
 }
 
 type FieldCount = Size where it <= 3

@@ -1,21 +1,17 @@
 import ruleslips { Case, Field, Place, Report, Row, Slip, Table }
-import ./samples { fare_fields, fares }
+import ./samples { fare_fields, fares, slips_in_words }
 
 const first_two: Slip = :swapped_rows(0, 1)
 
 fn over_x(highest: Int, rows: [Row]) -> Table { Table.new([Field.numbers("x", 0, highest)], rows) }
 
-fn in_words(table: Table, slips: [Slip]) -> List<Text> {
-  slips.map(slip => table.describe_slip(slip))
-}
-
-fn catcher(report: Report, slip: Slip) -> Case? {
+fn case_that_catches(report: Report, slip: Slip) -> Case? {
   report.cases[(try report.caught.first_where(each => each.slip == slip)).case]
 }
 
 test "a swap of rows that never overlap is set apart from the harmless slips" {
   report = fares().generate()
-  expect in_words(fares(), report.disjoint_swaps) == ["rows 1 and 2 swapped"]
+  expect slips_in_words(fares(), report.disjoint_swaps) == ["rows 1 and 2 swapped"]
   expect report.harmless.is_empty()
 
   expect fares().slips().has(first_two)
@@ -33,9 +29,9 @@ test "the swaps of separate bands are in the table's order, and other slips stay
   ])
 
   report = table.generate()
-  expect in_words(table, report.disjoint_swaps)
+  expect slips_in_words(table, report.disjoint_swaps)
     == ["rows 1 and 2 swapped", "rows 1 and 3 swapped", "rows 2 and 3 swapped"]
-  expect in_words(table, report.harmless) == [
+  expect slips_in_words(table, report.harmless) == [
     "row 2: x >= 10 shifted to 9",
     "row 3: x >= 20 shifted to 19",
     "row 2: x >= 10 dropped",
@@ -46,7 +42,7 @@ test "the swaps of separate bands are in the table's order, and other slips stay
 test "one shared value is an overlap" {
   report = over_x(20, [Row("low").at_most("x", 10), Row("high").at_least("x", 10)]).generate()
   expect report.disjoint_swaps.is_empty()
-  expect catcher(report, first_two)?.input == [:number(10)]
+  expect case_that_catches(report, first_two)?.input == [:number(10)]
 }
 
 test "rows with the same outcome still overlap" {
@@ -86,7 +82,7 @@ test "a row whose conditions contradict each other overlaps no row, above it or 
 
 test "after an edit, rows overlap by the new table's domains" {
   widened = high_and_huge(20).compare(high_and_huge(40)).report
-  expect widened.disjoint_swaps.is_empty() and catcher(widened, first_two) is not none
+  expect widened.disjoint_swaps.is_empty() and case_that_catches(widened, first_two) is not none
   expect high_and_huge(40).compare(high_and_huge(20)).report.disjoint_swaps == [first_two]
 }
 
@@ -101,7 +97,7 @@ test "rows overlap only if they do in every field" {
   expect young_and_adult(["staff"]).disjoint_swaps == [first_two]
 
   report = young_and_adult(["staff", "student"])
-  expect report.disjoint_swaps.is_empty() and catcher(report, first_two) is not none
+  expect report.disjoint_swaps.is_empty() and case_that_catches(report, first_two) is not none
 }
 
 test "no swap is left among the harmless slips of 100 bands" {
@@ -120,7 +116,8 @@ test "a swap of rows that never overlap is still caught if a row between them ma
   ])
 
   report = table.generate()
-  expect catcher(report, :swapped_rows(0, 2)) == Case { input: [:number(10)], expected: "low" }
+  expect case_that_catches(report, :swapped_rows(0, 2))
+    == Case { input: [:number(10)], expected: "low" }
   expect table.with_slip(:swapped_rows(0, 2)).outcome([:number(10)]) == "mid"
   expect report.disjoint_swaps == [:swapped_rows(1, 2)]
 }
@@ -136,5 +133,6 @@ test "making one swap that's set apart can make another matter" {
 
   report = table.with_slip(first_two).generate()
   expect report.disjoint_swaps == [first_two]
-  expect catcher(report, :swapped_rows(1, 2)) == Case { input: [:number(10)], expected: "low" }
+  expect case_that_catches(report, :swapped_rows(1, 2))
+    == Case { input: [:number(10)], expected: "low" }
 }

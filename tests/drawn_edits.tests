@@ -1,9 +1,9 @@
 // Draws tables and edits of them, and compares what's said of each edit with the model.
 
 import random
-import ./drawn_tables { grid, narrow_line, odd_axes, odd_check, pick, some_points }
+import ./drawn_tables { narrow_line, odd_axes, odd_lines, pick, small_axes, some_points }
 import ./edit_model { Sheet, expect_edit_rules_hold }
-import ./model { Axis, Line }
+import ./model { Axis }
 
 // Returns the same table with its fields in another order.
 fn reordered(edit rng: random.Rng, sheet: Sheet) -> Sheet {
@@ -21,7 +21,7 @@ fn expect_rules_hold_in_any_order(edit rng: random.Rng, before: Sheet, after: Sh
 test "the rules hold for a few edits to overlapping rows" (seed: u32) {
   var rng = random.new(seed)
   lines = List.filled_by(3 + rng.below(6), _ => narrow_line(edit rng))
-  before = Sheet { names: ["x", "color", "y"], axes: grid(), lines }
+  before = Sheet { names: ["x", "color", "y"], axes: small_axes(), lines }
   var after = copy before
   for _ in 0..rng.below(4) {
     row = rng.below(after.lines.size)
@@ -40,14 +40,8 @@ test "the rules hold for a few edits to overlapping rows" (seed: u32) {
 }
 
 fn odd_sheet(edit rng: random.Rng, axes: [Axis]) -> Sheet {
-  lines = List.filled_by(rng.below(6), _ => Line {
-    checks: List.filled_by(if axes.is_empty() { 0 } else { rng.below(3) }, _ => {
-      field = rng.below(axes.size)
-      odd_check(edit rng, field, axes[field])
-    }),
-    outcome: pick(edit rng, ["yes", "no", ""]),
-  })
-
+  count = rng.below(6)
+  lines = odd_lines(edit rng, axes, count, most_checks: 2)
   Sheet { names: List.filled_by(axes.size, field => "field {field}"), axes, lines }
 }
 

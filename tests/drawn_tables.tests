@@ -7,7 +7,7 @@ import ./model { Axis, Check, Line, Point, around, expect_rules_hold, points_to_
 type Color = red | green | blue
 
 // Two fields from 0 to 4, with a color between them.
-pub fn grid() -> List<Axis> {
+pub fn small_axes() -> List<Axis> {
   [:numbers(0, 4), :categories(["red", "green", "blue"]), :numbers(0, 4)]
 }
 
@@ -18,7 +18,7 @@ table Side | field: Size {
 
 fn among(colors: [Color]) -> Check { :among(1, colors.map(color => "{color.name}")) }
 
-// A threshold may be just outside the grid.
+// A threshold may be just outside the small axes.
 type Limit = Int where -1 <= it <= 5
 type DrawnCheck = floor(Side, Limit) | ceiling(Side, Limit) | colors(List<Color>)
 data DrawnLine { checks: [DrawnCheck?; 3], outcome: Color }
@@ -33,9 +33,9 @@ test "the rules hold for any small table" (drawn: [DrawnLine?; 6], own: [u8?; 3]
     }),
   })
 
-  points = points_to_try(grid(), lines)
+  points = points_to_try(small_axes(), lines)
   expect points.size == 75
-  expect_rules_hold(grid(), lines, own.filter_map(pick => points[Int(try pick) % 75]))
+  expect_rules_hold(small_axes(), lines, own.filter_map(pick => points[Int(try pick) % 75]))
 }
 
 pub fn pick<T: Copy>(edit rng: random.Rng, items: [T]) -> T { items[rng.below(items.size)] }
@@ -62,7 +62,7 @@ pub fn narrow_line(edit rng: random.Rng) -> Line {
 test "the rules hold for a table of overlapping rows" (seed: u32) {
   var rng = random.new(seed)
   lines = List.filled_by(2 + rng.below(9), _ => narrow_line(edit rng))
-  expect_rules_hold(grid(), lines, some_points(edit rng, grid(), lines))
+  expect_rules_hold(small_axes(), lines, some_points(edit rng, small_axes(), lines))
 }
 
 // It may name a row, a condition or a category that a table of up to four narrow lines lacks.
@@ -80,7 +80,11 @@ fn hand_made_slip(edit rng: random.Rng) -> Slip {
 test "a hand-made slip is made and described if it's the table's, and else neither" (seed: u32) {
   var rng = random.new(seed)
   lines = List.filled_by(rng.below(5), _ => narrow_line(edit rng))
-  model.expect_slips_are_checked(grid(), lines, List.filled_by(30, _ => hand_made_slip(edit rng)))
+  model.expect_slips_are_checked(
+    small_axes(),
+    lines,
+    List.filled_by(30, _ => hand_made_slip(edit rng)),
+  )
 }
 
 const lowest = Int.min_value()
@@ -107,7 +111,7 @@ pub fn odd_axes() -> List<Axis> {
 
 // Most thresholds are at an end of the domain or next to one, and a few are at an end of Int. A
 // list may be empty, or repeat a category.
-pub fn odd_check(edit rng: random.Rng, field: Size, axis: Axis) -> Check {
+fn odd_check(edit rng: random.Rng, field: Size, axis: Axis) -> Check {
   match axis {
     :categories(names) => :among(field, List.filled_by(rng.below(5), _ => pick(edit rng, names)))
     :numbers(low, high) => {
@@ -117,15 +121,24 @@ pub fn odd_check(edit rng: random.Rng, field: Size, axis: Axis) -> Check {
   }
 }
 
-fn expect_rules_hold_over(edit rng: random.Rng, axes: [Axis]) {
-  lines = List.filled_by(1 + rng.below(6), _ => Line {
-    checks: List.filled_by(rng.below(4), _ => {
+pub fn odd_lines(
+  edit rng: random.Rng,
+  axes: [Axis],
+  count: Size,
+  most_checks: Size = 3,
+) -> List<Line> {
+  List.filled_by(count, _ => Line {
+    checks: List.filled_by(if axes.is_empty() { 0 } else { rng.below(most_checks + 1) }, _ => {
       field = rng.below(axes.size)
       odd_check(edit rng, field, axes[field])
     }),
     outcome: pick(edit rng, ["yes", "no", ""]),
   })
+}
 
+fn expect_rules_hold_over(edit rng: random.Rng, axes: [Axis]) {
+  count = 1 + rng.below(6)
+  lines = odd_lines(edit rng, axes, count)
   expect_rules_hold(axes, lines, some_points(edit rng, axes, lines))
 }
 

@@ -1,9 +1,5 @@
 import ruleslips { Case, Field, Report, Row, Table }
-import ./samples { fares, rider }
-
-fn harmless_in_words(table: Table) -> List<Text> {
-  table.generate().harmless.map(slip => table.describe_slip(slip))
-}
+import ./samples { fares, rider, slips_in_words }
 
 test "the cases stand on both sides of each threshold" {
   expect fares().generate().cases == [
@@ -38,7 +34,7 @@ test "every slip of a row that's out of reach makes no difference, except moving
     [Row("some").at_least("n", 10), Row("many").at_least("n", 50)],
   )
 
-  expect harmless_in_words(table)
+  expect slips_in_words(table, table.generate().harmless)
     == ["row 2: n >= 50 shifted to 49", "row 2: n >= 50 shifted to 51", "row 2 dropped"]
 }
 

@@ -25,7 +25,7 @@ test "knock-out rules above a full grid of prices don't stall the search" {
 }
 
 // A row for each cell of a grid, in which the first `sides` fields are each cut into `bands`.
-fn grid(sides: Int, bands: Int) -> List<Row> {
+fn grid_rows(sides: Int, bands: Int) -> List<Row> {
   var rows: List<Row> = [Row("price")]
   for side in 0..sides {
     rows = rows.flat_map(row => List.filled_by(bands, band => {
@@ -56,7 +56,7 @@ fn side_rule(edit rng: random.Rng, sides: Int, others: Int) -> Row {
 test "whether a grid is full is found out, whatever other rules are mixed in with it" (seed: u32) {
   var rng = random.new(seed)
   (sides, bands) = [(2, 4), (3, 2), (3, 3), (4, 2), (5, 2)][rng.below(5)]
-  var rows = grid(sides, bands)
+  var rows = grid_rows(sides, bands)
   has_hole = rng.below(2) == 0
   if has_hole { _ = rows.remove(rng.below(rows.size)) }
 
@@ -72,7 +72,7 @@ test "whether a grid is full is found out, whatever other rules are mixed in wit
 
 test "an edit below a grid is a change only if the grid has a hole, whatever is mixed in" {
   var rng = random.new(each(1, 2, 3))
-  var rows = grid(4, 2)
+  var rows = grid_rows(4, 2)
   has_hole = each(false, true)
   if has_hole { _ = rows.remove(rng.below(rows.size)) }
   for _ in 0..50 {
@@ -135,7 +135,7 @@ test "keeping 20,000 postcodes and gaining 20,000 doesn't stall the search for c
 }
 
 // A row for each leaf of a decision tree over the first `sides` fields, with an outcome of its own.
-fn tree(edit rng: random.Rng, sides: Size, leaves: Int) -> List<Row> {
+fn tree_rows(edit rng: random.Rng, sides: Size, leaves: Int) -> List<Row> {
   var boxes: List<List<(Int, Int)>> = [List.filled(sides, (0, 99))]
   while boxes.size < leaves {
     (at, field) = (rng.below(boxes.size), rng.below(sides))
@@ -163,7 +163,7 @@ test "rows that a grid or a tree hides are all found to do nothing, however many
   set_time_limit(60s)
 
   var rng = random.new(each(1, 2, 3))
-  var cover = if each(false, true) { tree(edit rng, 6, 50) } else { grid(3, 4) }
+  var cover = if each(false, true) { tree_rows(edit rng, 6, 50) } else { grid_rows(3, 4) }
   var hidden = List.filled_by(40, at => {
     Row("refuse {at}")
       .at_least("field {7 + 2 * at}", 1 + rng.below(99))
@@ -248,7 +248,7 @@ test "a checklist whose rows share no field doesn't stall the search" {
 
 test "a deep tree doesn't stall the search, though its rows don't show which cut came first" {
   var rng = random.new(each(1, 2, 3))
-  rows = tree(edit rng, 40, 200)
+  rows = tree_rows(edit rng, 40, 200)
   fields = List.filled_by(40, at => Field.numbers("field {at}", 0, 99))
   report = Table.new(fields, rows + [Row("ask a clerk")]).generate()
   expect report.harmless.filter(slip => slip is :dropped_row(_)) == [:dropped_row(200)]

@@ -1,4 +1,4 @@
-import ruleslips { Case, Field, Row, Table, Value }
+import ruleslips { Case, Field, Row, Slip, Table, Value }
 
 pub fn fare_fields() -> List<Field> {
   [Field.numbers("age", 0, 120), Field.categories("pass", ["none", "student", "staff"])]
@@ -25,4 +25,8 @@ pub fn rider(age: Int, pass: Str) -> List<Value> { [:number(age), :category(pass
 
 pub fn case(age: Int, pass: Str, expected: Text?) -> Case {
   Case { input: rider(age, pass), expected }
+}
+
+pub fn slips_in_words(table: Table, slips: [Slip]) -> List<Text> {
+  slips.map(slip => table.describe_slip(slip))
 }

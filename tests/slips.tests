@@ -1,12 +1,8 @@
 import ruleslips { Case, Field, Place, Row, Table }
-import ./samples { fare_fields, fares, rider }
-
-fn slips_in_words(table: Table) -> List<Text> {
-  table.slips().map(slip => table.describe_slip(slip))
-}
+import ./samples { fare_fields, fares, rider, slips_in_words }
 
 test "every threshold, category, condition, row and pair of rows has its slips" {
-  expect slips_in_words(fares()) == [
+  expect slips_in_words(fares(), fares().slips()) == [
     "row 1: age <= 4 shifted to 3",
     "row 1: age <= 4 shifted to 5",
     "row 2: age >= 16 shifted to 15",
@@ -39,12 +35,12 @@ test "a threshold isn't shifted past the ends of Int" {
 
 test "a list's only category isn't dropped by itself" {
   table = Table.new(fare_fields(), [Row("free").one_of("pass", ["staff"])])
-  expect slips_in_words(table) == ["row 1: pass in [staff] dropped", "row 1 dropped"]
+  expect slips_in_words(table, table.slips()) == ["row 1: pass in [staff] dropped", "row 1 dropped"]
 }
 
 test "a category that's repeated in a list counts once" {
   table = Table.new(fare_fields(), [Row("free").one_of("pass", ["staff", "staff"])])
-  expect slips_in_words(table) == ["row 1: pass in [staff] dropped", "row 1 dropped"]
+  expect slips_in_words(table, table.slips()) == ["row 1: pass in [staff] dropped", "row 1 dropped"]
 }
 
 test "each kind of slip changes the table as its name says" {
@@ -64,5 +60,5 @@ test "a table with a slip made still describes its cases and slips by the fields
   table = fares().with_slip(:dropped_row(0))
   expect table.describe_case(Case { input: rider(4, "none"), expected: "full" })
     == "age = 4, pass = none -> full"
-  expect slips_in_words(table)[0] == "row 1: age >= 16 shifted to 15"
+  expect slips_in_words(table, table.slips())[0] == "row 1: age >= 16 shifted to 15"
 }
