@@ -1,5 +1,8 @@
-// Ordinary inputs at their full size, each of which has to take under ten seconds. The argument
-// names one. It exits with 1 if the answer is wrong. test/speed.sh runs them all.
+// Inputs that are held to a time limit. Each has a fixed size and a known answer, and test/speed.sh
+// gives it ten seconds in an optimized build. This file isn't in test/, where it would be run as a
+// script. A table that's timed with no limit belongs in test/large.stet.
+//
+// The argument names one input. It exits with 1 if the answer is wrong.
 
 import ruleslips { Case, Field, Report, Row, Table }
 

@@ -18,6 +18,7 @@ pub data Report {
   harmless: List<Slip>,  // No input within the domains tells these from the table itself.
 
   // Swaps that make no difference either, of rows that never overlap. They aren't in `harmless`.
+  // The default lets a report that was saved before there was such a list still be read.
   disjoint_swaps: List<Slip> = [],
 }
 

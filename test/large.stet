@@ -1,5 +1,8 @@
-// Runs large tables of several shapes through the package, and then edits of them, and prints how
-// long each takes. The argument is the number of rows.
+// Runs large tables of several shapes through the package, and then edits of them, and checks that
+// the reports are sound. It prints the times that README.md quotes, but doesn't fail on them. An
+// input that's held to a time limit belongs in bench/ordinary.stet.
+//
+// The argument is the number of rows.
 
 import random
 import ruleslips { Case, EditReport, Field, Report, Row, Table, Verdict }

@@ -1,5 +1,5 @@
 // A model that tries every input on both sides of an edit, and compares the package with what it
-// finds. It's written from the ticket's words, and shares no code with the package.
+// finds. It follows the rules in README.md and NOTES.md, and shares no code with the package.
 
 import ruleslips { Case, Fate, FieldProblem, Gain, Range, Table, Value, Verdict }
 import ./model { Axis, Check, Line, Point, decide, named_table, points_to_try }

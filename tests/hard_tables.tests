@@ -1,5 +1,5 @@
-// Tables of a modest size on which a careless search would never finish. Each test fails by running
-// out of steps.
+// Tables of a modest size on which a careless search would never finish. Such a search fails a
+// test by reaching its limit on steps or on time.
 
 import random
 import ruleslips { Case, Field, Row, Table, Value }
