@@ -18,8 +18,13 @@
 - The same table and own cases always give the same report, and so do the same edit and saved cases.
 - The search leaves each generated case a range of numbers or a set of categories for each field. The case has the number nearest to zero in that range, or the first of those categories in the field's order. A value outside them might have done as well.
 - A threshold outside its field's domain is accepted, and so is a row that can never match. Dropping such a row shows up as making no difference.
+- A row keeps each condition as I wrote it, even a redundant one, and in order, with the lower end of a `between` first.
 - A category that's repeated in a list counts once. Names are compared exactly, so case matters.
 - "No row matches" is an outcome of its own, which differs from every row's.
+- `describe_case` pairs values with fields by position, and shows them and the expected outcome as they're given. A field with no value is `pass = (missing)`, and each value past the last field is `(extra) = 7`.
+- Changes are sorted by `before` and then by `after`. Rows come in order, then no row, and then not allowed.
+- A gain has each new category once, in the new field's order, or else one or two separate ranges, with the lower first. Its words are like `guest, senior` or `-5 to -1, 11 to 11`.
+- A retired case names the first of the new fields that doesn't allow its value, which is always a narrowed one. A case is only updated if it shows a listed change.
 - A renamed field counts as a missing one, so the edit is refused. A renamed category is one value lost and another gained.
 - A report that was saved as JSON without `widened_fields` or `disjoint_swaps` can be read, and each missing list is then empty.
 - Saved cases are checked against the old table even if they're about to be retired.

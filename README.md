@@ -1,7 +1,12 @@
 # ruleslips
-A Stet package that generates a compact set of boundary cases for a first-match rule table. It makes each likely slip in turn, builds an input whose outcome that slip would change, and trims the cases that aren't needed. Run the cases against a rewrite or an edit of the table. If it has one of those slips (see The slips), and that changes any outcome, a case fails. When you edit a table on purpose, it lists what the edit changes and carries your cases over (see Edits).
+This Stet package writes test cases for a table of rules, such as a list of fares, in which the first row that matches gives the outcome. Whoever rewrites or edits such a table can easily get a detail wrong. The package finds a small set of cases that would notice.
 
-Add it to a program with `stet add PATH/TO/THIS/FOLDER rules/ruleslips`, and then:
+It does that by making mistakes on purpose. A *slip* is one small mistake in the table, such as a bound that's off by one, a missing condition or two rows that have changed places. A *case* is an input and the outcome that it should get. A slip is *caught* by a case if making the slip changes that case's outcome.
+
+Some slips can't be caught, because they change the outcome of no input. If such a slip swaps two rows that no input matches both of, it's called a *disjoint swap*, and is set apart as routine. The others are called *harmless*. Those are worth reading, since they often point to a row or a condition that does nothing.
+
+## Generating cases
+Add the package to your program with `stet add PATH/TO/THIS/FOLDER rules/ruleslips`. Declare each field with its *domain*, which is the values that it can take, and list the rows. Then call `generate`, with any cases that you already have:
 
 ```stet
 import rules/ruleslips { Case, Field, Row, Table }
@@ -32,39 +37,59 @@ age = 26, pass = student -> full
 age = 16, pass = none -> full
 swaps set apart: 1
 ```
-demo/main.stet goes on to run such cases against a rewrite that has a slip.
 
-## Tables
-A field holds an integer in a range, or one of some categories. A row has an outcome and any number of conditions: `at_least`, `at_most`, `between` and `one_of`. Every bound is inclusive. The first row whose conditions all hold gives the outcome, and if there's no such row, the outcome is none.
+Your own case comes first, and the rest were added for the slips that it misses. This table has no harmless slips. Its one disjoint swap is of the first two rows, since nobody is both under 5 and over 15.
 
-An input is a list with a `:number(n)` or a `:category(name)` for each field, in the fields' order.
+Run the cases against your rewrite of the table, as demo/main.stet does. If the rewrite has one of the slips, and that changes any outcome, a case fails. When you change a table on purpose, call `compare` instead. It lists what the edit changes and carries your saved cases over, as the reference below shows.
+
+## What's proved, and what's only tested
+### Proved
+Stet's prover has checked the following for every table and every edit.
+
+**A table means what you wrote.** It keeps your domains and conditions as you gave them, and an input gets the outcome of the first row that matches. A table, a case or an edit is refused only if something is wrong with it, and the refusal rightly says what and where.
+
+**A report is true and complete.** Every slip of the five kinds that are tried is listed exactly once, in the right list, and no other slip is. A caught slip really changes the outcome of the case that it names, which is one of yours if any of yours catches it. A harmless slip or a disjoint swap changes the outcome of no input within the domains.
+
+**The cases are right, and none is spare.** Yours come back first, unchanged and in order. Every case is within the domains and expects what the table gives. Each added case is the only one that catches some slip or, after an edit, shows some change.
+
+**An edit hides nothing.** If it changes the outcome of any input that the new table allows, that change is listed once, in sorted order, with the first case that shows it. Every listed change really happens. Each saved case is rightly said to be kept, updated or retired. You're told just which fields lost values, and just which values each field gained. The report that comes with an edit is proved as above, and if there are no changes, it's what `generate` gives for the cases that were carried over.
+
+**Every call ends.** Given enough memory, none panics, except on the three mistakes under "Checked on every call". The slips that a table lists, and the cases and changes in its reports, always pass those checks. `with_slip` makes just the slip that you ask for, and `describe_slip` accepts the same slips. `describe_case` accepts any case, and shows every value of its input.
+
+### Only tested
+The wording of descriptions and failures is only tested, including which field a value is shown with. So is the order of the slips, of the generated cases and of the categories that a field gained. Only tests show which values a case gets when several would do, that an added field gets its first category, and that a slip which you make by hand is accepted when `slips()` doesn't list it.
+
+Speed is only tested too. The tests cover the kinds of input in the first table under Speed, unrelated rows that are mixed in with rows that cover every input, and a field of 40,000 categories.
+
+The tests also compare reports with two models, which try every slip and every input of a small table, and both sides of an edit. Those tables have up to four fields, with odd domains such as the ends of Int. In a domain that's too wide to list, the models try the ends and the numbers near each threshold.
+
+### Limits
+- **Only five kinds of slip are tried.** A rewrite with another mistake, such as an extra category in a list, may pass every case.
+- **Each slip is judged alone.** Two that make no difference, even two disjoint swaps, may change an outcome together. So after you make one, generate again.
+- **A change names one case,** however many inputs it affects. If you widen a range at both ends, it may show just one end.
+- **There may be a smaller set of cases,** even though none is spare. Of 200 small random tables, two thirds got the fewest possible, and the total was 5% over.
+- **A call may take a long time,** or a lot of memory. See Speed.
+
+## Reference
+### Tables
+A field holds an integer in a range, or one of some categories. A row has an outcome and any number of conditions, which are `at_least`, `at_most`, `between` and `one_of`. Every bound is inclusive, and a row matches if all of its conditions hold. If no row matches, the outcome is none.
+
+An input is a list with a `:number(n)` or a `:category(name)` for each field, in the fields' order. Descriptions count rows and cases from 1, and data counts them from 0.
 
 | Call | What it does |
 |-|-|
 | `Table.new(fields, rows)` | Fails with a `TableProblem` if a field is repeated or has no values, or if a condition names an unknown field or category, or is of the wrong kind for its field. |
-| `generate(own)` | Returns a `Report`. `own` is optional. Fails with a `CaseProblem` if one of those cases is outside the domains, or expects an outcome that the table doesn't give. |
-| `compare(edited, saved)` | Returns an `EditReport` (see Edits). `saved` is optional. Fails with a `FieldProblem` if a field is missing from `edited` or has changed kind, and otherwise with a `CaseProblem` if a saved case is wrong for the old table. |
+| `generate(own)` | Returns a `Report`. `own` is optional. Fails with a `CaseProblem` for the first case that's outside the domains, or expects an outcome that the table doesn't give. |
+| `compare(edited, saved)` | Returns an `EditReport`. `saved` is optional. Fails with a `FieldProblem` for the first old field that's missing from `edited` or has changed kind, or else with a `CaseProblem` for the first saved case that's wrong for the old table. |
 | `allows(input)` | Says whether an input is within the domains. |
 | `outcome(input)` | Returns the outcome of an input that's allowed. |
 | `slips()` | Lists the slips that are tried. |
 | `with_slip(slip)` | Returns the table with a slip made. |
-| `describe_slip(slip)` | Puts a slip into words. Words count rows from 1, and data counts from 0. |
-| `describe_case(case)` | Puts any case into words, even one that `generate` refuses. Values go with the fields by position, and they and the expected outcome are shown as they're given. A field with no value is `pass = (missing)`, and each value past the last field is `(extra) = 7`. |
-| `describe_change(change, report)` | Puts a change into words, with its case's input. Call it on the edited table, with the report that came with the change. |
+| `describe_slip(slip)` | Puts a slip into words. |
+| `describe_case(case)` | Puts any case into words, even one that `generate` refuses. |
+| `describe_change(change, report)` | Puts a change into words. Call it on the edited table, with the report that came with the change. |
 
-A report has:
-- `cases`: yours, and then the generated ones, each with its `input` and `expected` outcome.
-- `caught`: each `slip` that matters, with the position of a `case` that catches it. That's one of yours if any of yours does, so the rest show what your cases were missing.
-- `harmless`: the slips that make no difference, apart from those in the next list. They often point to a row or a condition that does nothing.
-- `disjoint_swaps`: the swaps that make no difference and whose rows never overlap, in the order of `slips()`. Skip them, or read them to see which rows you may swap. Each is about one swap, made in the table as it stands.
-
-Two rows overlap if some input within the domains meets all the conditions of both. One shared value is enough. Their outcomes don't count, and nor does an earlier row that would decide that input. A row that no input meets overlaps no row. A swap of overlapping rows that makes no difference is in `harmless`, since it's worth a look.
-
-A swap of rows that never overlap can still matter, because it also moves them past the rows between them. Take low if x <= 10, mid if x is between 10 and 20, and high if x >= 90. Swapping rows 1 and 3 turns x = 10 from low to mid, so that swap is in `caught`.
-
-## The slips
-These five kinds are the likely slips. They're made one at a time.
-
+### Slips
 | Slip | What goes wrong |
 |-|-|
 | `shifted_threshold` | A bound is one too high or too low, as with `<` for `<=`, and is still an Int. |
@@ -73,9 +98,19 @@ These five kinds are the likely slips. They're made one at a time.
 | `dropped_row` | A row is left out. |
 | `swapped_rows` | Any two rows change places. |
 
-`with_slip` and `describe_slip` also take a slip that you make by hand, so long as it's the table's (see "Checked on every call"). It needn't be one that `slips()` lists. You can shift a bound by any amount, swap rows in either order or a row with itself, and drop a list's only category.
+`with_slip` and `describe_slip` also take a slip that you make by hand. You can shift a bound by any amount, swap rows in either order or a row with itself, and drop a list's only category.
 
-## Edits
+### Reports
+| In a `Report` | What it holds |
+|-|-|
+| `cases` | Your cases and then the generated ones, each with its `input` and `expected` outcome. |
+| `caught` | Each `slip` that's caught, with the position of a `case` that catches it. The slips that name a generated case are those that yours missed. |
+| `harmless` | The harmless slips. |
+| `disjoint_swaps` | The disjoint swaps, in the order of `slips()`. |
+
+Two rows overlap if some input within the domains matches both, whatever their outcomes and the rows above them. A swap of rows that never overlap can still matter, because it also moves them past the rows between them. Take low if x <= 10, mid if x is between 10 and 20, and high if x >= 90. Swapping rows 1 and 3 turns x = 10 from low to mid, so that swap is in `caught`.
+
+### Edits
 Call `compare` on the old table, with the new one and any cases that you saved for the old one. Here the reduced fare is extended to 30, ages stop at 99, and there's a new pass:
 
 ```stet
@@ -144,72 +179,25 @@ Cases to save for the next edit:
   age = 5, pass = guest -> full
 ```
 
-Fields are matched by name. The new table may reorder them, change their domains and add fields, which the old table ignores. If old fields are missing or have changed kind, the first of them is named, as `:missing_field(name)` or `:changed_kind(name)`. Every input that comes back is for the new table, in its order.
+Fields are matched by name. The new table may reorder them, change their domains and add fields, which the old table ignores. Every input that comes back is for the new table, in its order.
 
-An `EditReport` has:
-- `narrowed_fields`: the fields that no longer allow some value that they did, in the old order.
-- `widened_fields`: each `field` that allows some value that it didn't, in the old order, with what it `gained`. That's `:categories(names)`, with each new one once and in the new field's order, or `:numbers(ranges)`, with one or two ranges and the lower first. A `Range` includes its `low` and its `high`. `gained.describe()` puts a gain into words, as in `guest, senior` or `-5 to -1, 11 to 11`. A field can both lose and gain, and one that the edit adds isn't listed.
-- `changes`: each `before` and `after` that some input of the new table has, where the outcomes differ, with the position in the report of the first `case` that shows it. A side is a `Verdict`, which is `:row(position, outcome)`, `:no_row`, or for `before` only, `:not_allowed`. Changes are sorted by `before` and then by `after`, with rows in order and then those two. Getting the same outcome from another row is no change, and becoming allowed always is one.
-- `fates`: one for each saved case, in order. It's `:kept(position)`, `:updated(position, was, now)`, or `:retired(field)` with the first new field that doesn't allow its value. A case keeps its values, and an added field gets the number nearest to zero in its domain, or its first category.
-- `report`: a report on the new table's slips, with swaps set apart by the new rows and domains. Its own cases are those that were kept or updated, and others are added for the slips and the changes that they miss.
+| In an `EditReport` | What it holds |
+|-|-|
+| `narrowed_fields` | The old fields that lost a value, in the old order. |
+| `widened_fields` | Each old `field` that gained a value, in the old order, with what it `gained`. That's `:categories(names)`, or `:numbers(ranges)` with an inclusive `low` and `high` in each. |
+| `changes` | Each `before` and `after` with different outcomes that some input of the new table has, with the position of the first `case` that shows it. |
+| `fates` | What became of each saved case, in order: `:kept(position)`, `:updated(position, was, now)`, or `:retired(field)` if the new table doesn't allow it. |
+| `report` | A `Report` on the new table, whose own cases are those that were kept or updated. Others are added for the slips and the changes that they miss. |
 
-## What's proved
-Of a table as you write it:
-- A field has just the values that you declare. `at_least`, `at_most`, `between` and `one_of` mean what they say, with every bound inclusive, and a row needs all of its conditions. A row keeps each condition as you wrote it, even a redundant one, and in order, with the lower end of a `between` first.
-- An input's outcome is that of the first row that matches, or none if no row does. `outcome` never returns for an input outside the domains.
-- `Table.new` accepts every table that has none of the problems above, and refuses every other. A refusal gives a problem that the table really has, with its field, or its row and the name at fault.
-- `slips()` lists each slip of the kinds above once, and no other. `with_slip` makes just that change.
-- `with_slip` and `describe_slip` accept just the same slips. That includes every slip that `slips()` lists, and none that isn't the table's.
-- `describe_case` accepts any case, right or wrong, and each value of its input appears somewhere in the words.
+Each side of a change is a `Verdict`, which is `:row(position, outcome)`, `:no_row`, or for `before` only, `:not_allowed`. Getting the same outcome from another row is no change, and becoming allowed always is one.
 
-Of `generate`, for every table:
-- It fails only if one of your cases is wrong, and then names the first such case and the right reason. Otherwise your cases come back first, unchanged and in order.
-- Every case is within the declared domains, and expects the outcome of the first row that matches.
-- Each of the table's slips is listed exactly once, as caught, as harmless or as a disjoint swap, and no other is. So trimming never loses a catch.
-- Every slip listed as caught changes the outcome of the case that it names. That's one of yours if any of yours catches it.
-- A slip listed as harmless or as a disjoint swap changes the outcome of no input within the domains.
-- `harmless` has no swap of rows that never overlap, and `disjoint_swaps` has nothing but such swaps. If such a swap changes an outcome, it's in `caught`.
-- No generated case is spare: each is the only one that catches some slip.
-
-Of `compare`, for every edit:
-- It fails only if an old field is missing or has changed kind, or a saved case is wrong for the old table. It names the first such field, or if there's none, the first such case, with the right reason.
-- If the edit changes the outcome of any input that the new table allows, that input's `before` and `after` are listed as a change. No such pair is listed twice, and they're sorted as above.
-- Every listed change really happens, with those rows and outcomes, on the case that it names and on no earlier one. So it names the first of yours that shows it, if any does.
-- Each saved case is rightly said to be kept, updated or retired. Those that weren't retired begin the report, in order and with their values. For a new field of numbers, they get the allowed number nearest to zero.
-- The narrowed fields are just those that lost a value, in the old order. A case is only retired because of one of them, and only updated if it shows a listed change.
-- The widened fields are just those of the old table that gained a value, in the old order. Each is given with every value that it gained, and no other. No category is given twice, and numbers come as one or two separate ranges, with the lower first.
-- The report's cases and its three lists of slips are right for the new table, as those of `generate` are.
-- No added case is spare: each is the only one that catches some slip or shows some change.
-- If there are no changes, the report is what `generate` gives for the cases that were carried over. A table that's compared with itself has no changes, and gets what `generate` gives for the saved cases.
-- `describe_change` accepts every change that's listed.
-
-Every call ends. Given enough memory, none panics, except on the caller's mistakes that are listed under "Checked on every call".
-
-In a program that adds the package, `stet prove` repeats some of these proofs. That takes up to a minute at first, and is then cached. `stet prove deps` repeats them all.
-
-### Where the proofs stop
-- **Other mistakes.** Only the five kinds of slip are tried. A rewrite with another mistake, such as an extra category in a list, may pass every case.
-- **Several slips at once.** Each is judged alone. Two that make no difference, even two from `disjoint_swaps`, may change an outcome together. So after you make one, generate again.
-- **How far a change reaches.** A change names one case, however many inputs share its `before` and `after`. If you widen a range at both ends, it may show just one end.
-- **Time and memory.** That a call ends doesn't mean that it ends soon. See Speed.
-- **The number of cases.** None is spare, but the set may not be the smallest possible. Of 200 small random tables, two thirds got the fewest possible, and the total was 5% over.
+A saved case keeps its values. If the edit adds a field, the case gets the number nearest to zero in that field's domain, or its first category.
 
 ### Checked on every call
 These are mistakes in the calling program, and each is a panic:
-- Giving `outcome` an input that the table doesn't allow.
-- Giving `with_slip` or `describe_slip` a slip that isn't the table's. That's one that names a row or a condition that the table lacks, shifts a condition that isn't a bound, or drops a category from anything but a list that has it.
-- Giving `describe_change` a report that has no case at the change's position.
-
-The slips that a table lists, and the cases and changes in its reports, are proved to pass these checks. If one of the first two checks is removed, both a proof in proved.stet and a test in tests/mistakes.tests fail.
-
-### Only tested
-- The wording of descriptions and failures, including which field a value is shown with.
-- That a hand-made slip which is the table's is accepted, when `slips()` doesn't list it.
-- The order of the slips, in `slips()` and in a report's lists, of the generated cases, and of the categories in a gain.
-- Which values a case gets when several would do, and that an added field gets its first category.
-- That the searches for slips and for changes stay quick on the kinds of input in the first table under Speed, when unrelated rows are mixed in with rows that cover every input, and when a field has 40,000 categories.
-
-The tests also compare reports with a model that tries every slip on every input of a small table. Its tables have up to four fields, with negative domains, domains of one value, several category fields and the ends of Int. In a domain that's too wide to list, it tries the ends and the numbers near each threshold. A second model tries every input on both sides of an edit to such a table.
+- You give `outcome` an input that the table doesn't allow.
+- You give `with_slip` or `describe_slip` a slip that names a row or a condition that the table lacks, shifts a condition that isn't a bound, or drops a category from anything but a list that has it.
+- You give `describe_change` a report that has no case at the change's position.
 
 ## Speed
 The times are from `stet build`, on one core. The width of a range doesn't matter, and nor do categories that no row names. The number of rows does, since every pair is swapped. In test/large.stet, a table of 100 rows takes about a tenth of a second, and one of 300 up to 2 seconds.
@@ -233,6 +221,8 @@ Comparing costs what `generate` does for the new table with your saved cases, pl
 | Every row of an overlapping table is rewritten | Under half a second, for 6,600 changes | About 6 seconds and 50 MB, for 57,000 changes |
 
 An input shows at most one change, so a report has at least as many cases as there are changes.
+
+In a program that adds the package, `stet prove` repeats some of the package's proofs. That takes up to a minute at first, and is then cached. `stet prove deps` repeats them all.
 
 ### What's still slow
 - **Many more rows.** Twice the rows take about eight times as long. In test/large.stet, 1,000 rows take from 4 seconds to a minute, and up to 130 MB. A checklist of 600 flags takes about 10 seconds, and 1,000 tiers with 100,000 own cases about 30.
